@@ -1,0 +1,130 @@
+// Decides from the index pulses whether the speed is steady, and forecasts the turn that each pulse
+// starts. It runs once a turn, so it may divide.
+must not panic
+
+import ./timer { Ticks, ticks_per_minute }
+
+const slowest_rpm = 10
+const longest_turn = ticks_per_minute / slowest_rpm
+
+pub type Rpm = Int where slowest_rpm <= it <= 100_000
+pub type SteadyTurns = Int where 1 <= it <= 1000
+pub type Percent = Int where 0 <= it <= 100
+
+// Thousandths of a turn's length. With at most a quarter, one lost pulse is always noticed.
+pub type Permille = Int where 0 <= it <= 250
+
+pub data Tuning {
+  min_rpm: Rpm = 600,
+  max_rpm: Rpm = 6000,
+  steady_turns: SteadyTurns = 4,    // how many steady turns in a row bring the lights on
+  steady_permille: Permille = 20,   // how far a steady turn may differ from the one before
+  overdue_permille: Permille = 20,  // how late a pulse may be
+  trend_percent: Percent = 100,     // how much of the last change in length is expected again
+} where min_rpm <= max_rpm, "min_rpm is above max_rpm"
+
+type Period = Int where 1 <= it <= longest_turn
+
+pub data Forecast {
+  start: Ticks,     // when the turn's pulse came
+  period: Int,      // how long the turn should take
+  trend: Int,       // how much longer that is than the turn before
+  overdue_at: Int,  // the first tick at which the next pulse is too late
+} where 1 <= period <= 2 * longest_turn and -period <= 2 * trend <= period
+
+pub type Predictor {
+  pub readonly tuning: Tuning,
+  pub readonly forecast: Forecast? = none,  // This is none unless the speed is steady.
+  last_pulse: Ticks? = none,
+  last_period: Period? = none,  // This is none if the last turn was outside the speed range.
+  steady_turns: Size = 0,       // It stops counting once there are enough.
+  pulses: ProofOnly<List<Int>> = proof_only([]),
+}
+  // There's a forecast only after enough steady turns, and it's for the turn now under way.
+  claim @steady_turns <= @tuning.steady_turns
+  claim (@forecast is not none) == (@steady_turns == @tuning.steady_turns)
+  claim if @forecast is some(forecast) { @last_pulse == forecast.start }
+
+  // The turns that were counted are the latest ones, and each of them really was steady.
+  claim @steady_turns == 0 or (@pulses.size >= @steady_turns + 2 and @last_period is not none)
+  claim every i in 2..@pulses.size {
+    if i >= @pulses.size - @steady_turns {
+      is_steady(@tuning, @pulses[i - 1] - @pulses[i - 2], @pulses[i] - @pulses[i - 1])
+    }
+  }
+
+  claim if @last_pulse is some(last) { @pulses.size >= 1 and last == @pulses[@pulses.size - 1] }
+  claim if @last_period is some(period) {
+    @pulses.size >= 2
+      and @last_pulse is not none
+      and period == @pulses[@pulses.size - 1] - @pulses[@pulses.size - 2]
+      and is_in_range(@tuning, period)
+  }
+
+spec fn is_in_range(tuning: Tuning, period: Int) -> Bool {
+  period * tuning.min_rpm <= ticks_per_minute and period * tuning.max_rpm >= ticks_per_minute
+}
+
+spec fn is_steady(tuning: Tuning, earlier: Int, later: Int) -> Bool {
+  is_in_range(tuning, earlier)
+    and is_in_range(tuning, later)
+    and 1000 * later >= earlier * (1000 - tuning.steady_permille)
+    and 1000 * later <= earlier * (1000 + tuning.steady_permille)
+}
+
+pub fn Predictor.new(tuning: Tuning) -> Predictor { Predictor { tuning } }
+
+pub fn Predictor.on_pulse(edit self, now: Ticks) {
+  claim @pulses == old @pulses + [now] and @last_pulse == now and @tuning == old @tuning
+
+  // A pulse that was overdue never brings a forecast.
+  claim if old @forecast is some(expected) and now >= expected.overdue_at { @forecast is none }
+
+  // However it's tuned, the next pulse is overdue before the last turn could have been made twice.
+  claim if @forecast is some(forecast) {
+    old @last_pulse is some(last) and now < forecast.overdue_at < now + 2 * (now - last)
+  }
+
+  was_overdue = @forecast is some(expected) and now >= expected.overdue_at
+  period = if @last_pulse is some(last) { period_in_range(@tuning, now - last) } else { none }
+
+  @forecast = none
+  if not was_overdue
+      and @last_period is some(earlier)
+      and period is some(later)
+      and is_close(@tuning, earlier, later) {
+    @steady_turns = min(@steady_turns, @tuning.steady_turns - 1) + 1
+    if @steady_turns == @tuning.steady_turns {
+      @forecast = extrapolate(@tuning, now, earlier, later)
+    }
+  } else {
+    @steady_turns = 0
+  }
+
+  @last_pulse = now
+  @last_period = period
+  @pulses = proof_only(@pulses + [now])
+}
+
+fn period_in_range(tuning: Tuning, ticks: Int) -> Period? {
+  period = try Period.of(ticks)
+  if period * tuning.min_rpm <= ticks_per_minute <= period * tuning.max_rpm { period } else { none }
+}
+
+fn is_close(tuning: Tuning, earlier: Period, later: Period) -> Bool {
+  1000 * (later - earlier).abs() <= earlier * tuning.steady_permille
+}
+
+fn extrapolate(tuning: Tuning, now: Ticks, earlier: Period, later: Period) -> Forecast {
+  require 3 * earlier <= 4 * later <= 5 * earlier
+
+  // The pulse is overdue from the first tick that's later than the allowance.
+  claim result.start == now
+  claim 1000 * (result.overdue_at - 1 - now) <= result.period * (1000 + tuning.overdue_permille)
+  claim 1000 * (result.overdue_at - now) > result.period * (1000 + tuning.overdue_permille)
+
+  trend = (later - earlier) * tuning.trend_percent / 100
+  period = later + trend
+  allowance = period * tuning.overdue_permille / 1000
+  Forecast { start: now, period, trend, overdue_at: now + period + allowance + 1 }
+}

@@ -1,0 +1,7 @@
+// The wand's one clock: a counter that starts at 0 when the power comes on.
+
+pub const ticks_per_second = 16_000_000
+pub const ticks_per_minute = 60 * ticks_per_second
+
+// A reading of the counter. The limit is over 2,000 years, and leaves room to add a turn to it.
+pub type Ticks = Int where 0 <= it <= 1 << 60
