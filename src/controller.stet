@@ -1,0 +1,107 @@
+// The wand's firmware. The board calls `on_pulse` when the index sensor fires, and `on_wake` when
+// the alarm goes off or a shift ends. A spare call of `on_wake` does no harm.
+import ./drivers { Drivers, Feeder }
+import ./packing { ColumnId, Reel }
+import ./predictor { Predictor, Tuning }
+import ./sweep { Sweep }
+import ./timer { Ticks }
+
+pub type Mode = unsteady | overdue | painting(Turn)
+
+pub data Turn { picture: Size, sweep: Sweep, overdue_at: Int }
+
+pub fn Turn.due(self) -> ColumnId { ColumnId { picture: @picture, index: @sweep.column } }
+
+pub type Controller {
+  pub readonly mode: Mode = :unsteady,
+  pub readonly feeder: Feeder,
+  predictor: Predictor,
+  next_picture: Size = 0,
+}
+  // A turn is only painted from a forecast, which takes a steady speed.
+  claim if @mode is :painting(turn) {
+    @predictor.forecast is some(forecast) and turn.overdue_at == forecast.overdue_at
+  }
+
+  // Whatever is lit is the column that's due, of this turn's picture.
+  claim if @feeder.lit is some(lit) { @mode is :painting(turn) and lit == turn.due() }
+
+pub fn Controller.new(take reel: Reel, tuning: Tuning) -> Controller {
+  require reel.pictures >= 1
+
+  Controller { feeder: Feeder(reel), predictor: Predictor(tuning) }
+}
+
+// Chooses the picture for the turns after this one.
+pub fn Controller.request(edit self, picture: Size) uses nothing {
+  require picture < @feeder.reel.pictures
+
+  claim @next_picture == picture and @mode == old @mode
+
+  @next_picture = picture
+}
+
+// Returns when `on_wake` is next needed.
+pub fn Controller.alarm(self) -> Int? {
+  // The controller never sleeps past the moment at which the pulse is overdue.
+  claim if @mode is :painting(turn) { result is some(at) and at <= turn.overdue_at }
+
+  :painting(turn) = @mode else return none
+  if turn.sweep.column_end() is some(end) { min(end, turn.overdue_at) } else { turn.overdue_at }
+}
+
+pub fn Controller.on_pulse(edit self, now: Ticks) {
+  claim (@mode is :painting(_)) == (@predictor.forecast is not none)
+  claim if @mode is :painting(turn) {
+    turn.due() == ColumnId { picture: old @next_picture, index: 0 }
+  }
+
+  claim if @mode is not :painting(_) { Drivers.blank called and Drivers.show never called }
+
+  @predictor.on_pulse(now)
+  @mode = match @predictor.forecast {
+    some(forecast) => :painting(Turn {
+      picture: @next_picture,
+      sweep: Sweep(forecast, @feeder.reel.columns),
+      overdue_at: forecast.overdue_at,
+    })
+    none => :unsteady
+  }
+
+  // This is loaded already, unless the pulse is early or the picture has only just been chosen.
+  @feeder.load(ColumnId { picture: @next_picture, index: 0 })
+  drive(edit @feeder, @mode, @next_picture)
+}
+
+// This runs for every column, so neither it nor anything that it calls may divide.
+pub fn Controller.on_wake(edit self, now: Ticks) {
+  // Between pulses the picture stays the same, and dark lights stay dark.
+  claim if @mode is :painting(turn) {
+    old @mode is :painting(earlier) and turn.picture == earlier.picture
+  }
+
+  // The turn goes on until its pulse is overdue, and no longer.
+  claim if old @mode is :painting(turn) { (@mode is :painting(_)) == (now < turn.overdue_at) }
+  claim if @mode is not :painting(_) { Drivers.blank called and Drivers.show never called }
+
+  if edit @mode is :painting(turn) {
+    if now < turn.overdue_at { turn.sweep.advance_to(now) } else { @mode = :overdue }
+  }
+
+  drive(edit @feeder, @mode, @next_picture)
+}
+
+// Lights the column that's due, and starts shifting the one after it.
+fn drive(edit feeder: Feeder, mode: Mode, next_picture: Size) {
+  :painting(turn) = mode else return feeder.darken()
+  due = turn.due()
+  feeder.light(due)
+
+  // If the column that's due is still being shifted, it can be lit late. Any other is given up.
+  if feeder.lit is none and feeder.loaded == due { return }
+  if due.index + 1 < feeder.reel.columns {
+    feeder.load(ColumnId { picture: due.picture, index: due.index + 1 })
+  } else {
+    feeder.load(ColumnId { picture: next_picture, index: 0 })
+  }
+}
