@@ -2,6 +2,7 @@
 // starts. It runs once a turn, so it may divide.
 must not panic
 
+import json { Json }
 import ./timer { Ticks, ticks_per_minute }
 
 const slowest_rpm = 10
@@ -14,7 +15,7 @@ pub type Percent = Int where 0 <= it <= 100
 // Thousandths of a turn's length. With at most a quarter, one lost pulse is always noticed.
 pub type Permille = Int where 0 <= it <= 250
 
-pub data Tuning {
+pub data Tuning is Json {
   min_rpm: Rpm = 600,
   max_rpm: Rpm = 6000,
   steady_turns: SteadyTurns = 4,    // how many steady turns in a row bring the lights on

@@ -1,0 +1,38 @@
+const two_arms: Str = """
+  \{"columns": 360, "bits": 4, "serial_hz": 8000000, "light_mm": 4, "arms": [
+    \{"lights": 3, "first_mm": 10, "last_mm": 30},
+    \{"degrees": 180, "lights": 2, "first_mm": 35, "last_mm": 15}
+  ], "controller": \{"min_rpm": 900}}
+  """
+
+fn read_layout(text: Str) -> Layout { json.decode_strict<Layout>(text) }
+
+test "a layout places each light, whichever way its arm is wired" {
+  layout = read_layout(two_arms)
+  expect layout.format() == Format { lights: 5, bits: 4 }
+  expect layout.arms[0].radius_mm(1) == 20.0 and layout.arms[1].radius_mm(1) == 15.0
+  expect layout.arms[1].turns() == 0.5
+  expect layout.radius_mm() == 37.0
+  expect layout.controller == Tuning { min_rpm: 900 }
+}
+
+test "a number that's out of range, or a misspelled name, is refused" {
+  (good, bad) = each(
+    (`"columns": 360`, `"columns": 1`),
+    (`"bits": 4`, `"bits": 9`),
+    (`"serial_hz": 8000000`, `"serial_hz": 0`),
+    (`"light_mm": 4`, `"light_mm": 0`),
+    (`"lights": 3`, `"lights": 4095`),
+    (`"first_mm": 10`, `"first_mm": -1`),
+    (`"min_rpm": 900`, `"min_rpm": 9000`),
+    (`"degrees"`, `"angle"`),
+  )
+
+  expect read_layout(two_arms.replace(good, bad)) fails json.Error { .. }
+}
+
+test "a layout needs an arm" {
+  expect read_layout(
+    `{"columns": 2, "bits": 1, "serial_hz": 1, "light_mm": 1, "arms": []}`
+  ) fails json.Error { .. }
+}
