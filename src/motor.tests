@@ -1,0 +1,53 @@
+fn profile_of(points: [(Int, F64)], take wander: List<Wander> = []) -> Profile {
+  Profile { speed: points.map(((at_ms, rpm)) => SetPoint { at_ms, rpm }), wander }
+}
+
+fn steps_of(profile: Profile) -> List<Step> {
+  var rotor = Rotor(profile), steps = List<Step>()
+  while rotor.step() is some(step) { steps.push(step) }
+  steps
+}
+
+test "a steady rotor passes the index once a turn, starting half a turn away" {
+  times = steps_of(profile_of([(0, 1500.0), (110, 1500.0)])).filter_map(step => step.index_time())
+  expect times.size == 3
+  for turn, time in times { expect 0 <= time - (320_000 + 640_000 * turn) <= 1 }
+}
+
+test "the angle is the area under the speed, and the run ends at the last point" {
+  profile = profile_of([(0, 0.0), (200, 1200.0), (300, 1200.0), (400, 0.0), (450, 0.0)])
+  steps = steps_of(profile)
+  last = try steps.last()
+  expect last.end == profile.end() and last.turns_per_tick == 0.0
+  expect (last.start_angle - (0.5 + 2.0 + 2.0 + 1.0)).abs() < 1e-9
+}
+
+test "wander moves the speed by its share each way" {
+  profile = profile_of([(0, 960.0), (100, 960.0)], [Wander { percent: 5.0, hz: 10.0 }])
+  speeds = steps_of(profile).map(step => step.turns_per_tick * 1e6)
+  expect ((try speeds.min_by(speed => speed)) - 0.95).abs() < 1e-5
+  expect ((try speeds.max_by(speed => speed)) - 1.05).abs() < 1e-5
+}
+
+test "the fastest rotor skips no index" {
+  wander = Wander { percent: 50.0, hz: 500.0 }
+  steps = steps_of(profile_of([(0, 100_000.0), (60, 100_000.0)], [wander]))
+  expect steps.count(step => step.index_time() is not none) == 100
+}
+
+test "a profile that makes no sense is refused" {
+  points = `[{"at_ms": 0, "rpm": 1}, {"at_ms": 1, "rpm": 1}]`
+  expect json.decode_strict<Profile>("\{\"speed\": {points}}").end() == 16_000
+
+  members = each(
+    `[]`,
+    `[{"at_ms": 0, "rpm": 1}]`,
+    `[{"at_ms": 1, "rpm": 1}, {"at_ms": 2, "rpm": 1}]`,
+    `[{"at_ms": 0, "rpm": 1}, {"at_ms": 0, "rpm": 1}]`,
+    `[{"at_ms": 0, "rpm": 1}, {"at_ms": 1, "rpm": -1}]`,
+    points + `, "wander": [{"percent": 30, "hz": 1}, {"percent": 21, "hz": 2}]`,
+    points + `, "sensor": {"dropouts": [{"from_ms": 2, "to_ms": 1}]}`,
+  )
+
+  expect json.decode_strict<Profile>("\{\"speed\": {members}}") fails json.Error { .. }
+}

@@ -1,0 +1,21 @@
+fn pulses_from(flaws: Flaws, index_ms: [Int]) -> List<Int> {
+  var sensor = Sensor(flaws, 7), pulses = List<Int>()
+  for time in index_ms { sensor.on_index(timer.from_ms(time)) }
+  while sensor.next_pulse() is some(time) {
+    pulses.push(time)
+    sensor.remove_pulse()
+  }
+
+  pulses
+}
+
+test "a dropout loses pulses, and false ones come in their place in time" {
+  flaws = Flaws { dropouts: [Dropout { from_ms: 20, to_ms: 40 }], false_pulses_ms: [45, 5] }
+  expect pulses_from(flaws, [10, 20, 30, 40, 50]) == [5, 10, 40, 45, 50].map(ms => 16_000 * ms)
+}
+
+test "jitter delays pulses by up to its limit" {
+  pulses = pulses_from(Flaws { jitter_us: 1 }, List.filled_by(500, ms => ms))
+  delays = pulses.map(time => time % 16_000)
+  expect delays.size == 500 and delays.min() == 0 and delays.max() == 16
+}
