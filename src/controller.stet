@@ -32,7 +32,8 @@ pub fn Controller.new(take reel: Reel, tuning: Tuning) -> Controller {
   Controller { feeder: Feeder(reel), predictor: Predictor(tuning) }
 }
 
-// Chooses the picture for the turns after this one.
+// Chooses the picture for the turns after this one. Call `on_wake` next, so that its first column
+// can be shifted ahead.
 pub fn Controller.request(edit self, picture: Size) uses nothing {
   require picture < @feeder.reel.pictures
 
@@ -93,7 +94,12 @@ pub fn Controller.on_wake(edit self, now: Ticks) {
 
 // Lights the column that's due, and starts shifting the one after it.
 fn drive(edit feeder: Feeder, mode: Mode, next_picture: Size) {
-  :painting(turn) = mode else return feeder.darken()
+  next_turn = ColumnId { picture: next_picture, index: 0 }
+  :painting(turn) = mode else {
+    feeder.darken()
+    return feeder.load(next_turn)
+  }
+
   due = turn.due()
   feeder.light(due)
 
@@ -102,6 +108,6 @@ fn drive(edit feeder: Feeder, mode: Mode, next_picture: Size) {
   if due.index + 1 < feeder.reel.columns {
     feeder.load(ColumnId { picture: due.picture, index: due.index + 1 })
   } else {
-    feeder.load(ColumnId { picture: next_picture, index: 0 })
+    feeder.load(next_turn)
   }
 }

@@ -1,0 +1,155 @@
+// Runs the rotor, the sensor and the board together, from one interrupt to the next.
+import hint
+import ./board { Board }
+import ./controller { Mode }
+import ./layout { Layout }
+import ./motor { Profile, Rotor, Step }
+import ./packing { Reel }
+import ./sensor { Sensor }
+import ./timer { Ticks }
+import ./wobble { Wobble }
+
+// A time during which the lights don't change. The column is what the drivers' latches hold.
+pub data Span { start: Ticks, end: Ticks, start_angle: F64, end_angle: F64, column: [u8]? }
+
+pub type State = showing(picture: Size) | overdue | unsteady
+
+pub data Event { at: Ticks, state: State }
+
+pub data Outcome {
+  events: List<Event> = [],  // each change of state, from `unsteady` at the start
+  turns: Int = 0,
+  pulses: Int = 0,
+  columns_due: Int = 0,
+  columns_on_time: Int = 0,
+  columns_late: Int = 0,
+  wobble: Wobble = Wobble(),
+}
+
+const no_limit = 1 << 60
+
+type Rig {
+  board: Board,
+  sensor: Sensor,
+  turns_per_column: F64,
+  hold: Ticks,
+  next_request: Ticks,
+  requested: Size = 0,
+  next_wake: Ticks = no_limit,
+  state: State = :unsteady,
+  columns_begun: Size = 0,  // in this turn
+  was_lit: Bool = false,
+  outcome: Outcome = Outcome {},
+}
+
+// Runs the whole profile, and asks for the next picture each time that `hold` has passed. `watch`
+// is given spans that cover the run, in order.
+pub fn run(
+  take reel: Reel,
+  layout: Layout,
+  profile: Profile,
+  hold: Ticks,
+  watch: fn(Span),
+) -> Outcome {
+  require hold > 0
+
+  var rotor = Rotor(profile)
+  var rig = Rig {
+    board: Board(reel, layout.controller, layout.serial_hz),
+    sensor: Sensor(profile.sensor, profile.seed),
+    turns_per_column: 1.0 / F64(layout.columns),
+    hold,
+    next_request: hold,
+  }
+
+  while rotor.step() is some(step) {
+    if step.index_time() is some(time) {
+      rig.sensor.on_index(time)
+      rig.outcome.turns += 1
+    }
+
+    rig.run_columns(step, watch)
+  }
+
+  rig.outcome
+}
+
+// This is the per-column loop. Only `deliver_pulse`, which runs once a turn, may divide.
+fn Rig.run_columns(edit self, step: Step, watch: fn(Span)) {
+  hint.no_inline()  // test/no-division.py looks for this function in the machine code.
+
+  var now = step.start, angle = step.start_angle
+  while now < step.end {
+    if now == @next_request { @request_next_picture() }
+    if now == @next_wake {
+      @board.wake(now)
+      @observe(now, angle)
+    }
+
+    while @sensor.next_pulse() == now { @deliver_pulse(now, angle) }
+
+    end = min(min(step.end, @next_wake), min(@next_request, @sensor.next_pulse() else no_limit))
+    end_angle = step.angle_at(end)
+    watch(Span {
+      start: now,
+      end,
+      start_angle: angle,
+      end_angle,
+      column: @board.chain.lit_column(),
+    })
+
+    (now, angle) = (end, end_angle)
+  }
+}
+
+fn Rig.request_next_picture(edit self) {
+  @requested = if @requested + 1 < @board.controller.feeder.reel.pictures {
+    @requested + 1
+  } else {
+    0
+  }
+
+  @board.controller.request(@requested)
+  @next_wake = @next_request
+  @next_request += @hold
+}
+
+fn Rig.deliver_pulse(edit self, now: Ticks, angle: F64) {
+  hint.no_inline()  // test/no-division.py leaves this function out.
+
+  @sensor.remove_pulse()
+  @board.pulse(now)
+  @outcome.pulses += 1
+  @columns_begun = 0
+  @observe(now, angle)
+}
+
+// Takes note of what an interrupt has changed.
+fn Rig.observe(edit self, now: Ticks, angle: F64) {
+  @next_wake = @board.next_wake(no_limit)
+  is_lit = @board.chain.lit_column() is not none
+  if @board.controller.mode is :painting(turn) and turn.sweep.column >= @columns_begun {
+    column = turn.sweep.column
+    @outcome.wobble.add(angle, F64(column) * @turns_per_column)
+    @outcome.columns_due += column + 1 - @columns_begun
+    @outcome.columns_on_time += Int(is_lit)
+    @columns_begun = column + 1
+  } else if is_lit and not @was_lit {
+    @outcome.columns_late += 1
+  }
+
+  @was_lit = is_lit
+  state = state_of(@board.controller.mode)
+  if state != @state {
+    @state = state
+    @outcome.events.push(Event { at: now, state })
+  }
+}
+
+fn state_of(mode: Mode) -> State {
+  match mode {
+    :painting(turn) => :showing(turn.picture)
+    :overdue => :overdue
+    :unsteady => :unsteady
+  }
+}

@@ -1,0 +1,118 @@
+// These tests watch the lights from outside, and never ask the controller what it's doing.
+import ./layout { Arm }
+import ./motor { SetPoint, Wander }
+import ./predictor { Percent, Tuning }
+import ./sensor { Dropout, Flaws }
+
+const ms = 16_000
+const columns = 24
+
+fn kit(controller: Tuning = Tuning {}, serial_hz: Int = 1_000_000) -> Layout {
+  arms: List<Arm> = [Arm { lights: 1, first_mm: 9.0, last_mm: 9.0 }]
+  Layout { columns, bits: 8, serial_hz, light_mm: 1.0, arms, controller }
+}
+
+fn steady(end_ms: Int, rpm: F64 = 1500.0) -> Profile {
+  Profile { speed: [SetPoint { at_ms: 0, rpm }, SetPoint { at_ms: end_ms, rpm }] }
+}
+
+// A time for which one column stayed lit.
+data Flash { start: Int, end: Int, angle: F64, picture: Int, index: Int }
+
+// Runs three pictures whose bytes say which picture and column they are.
+fn observe(layout: Layout, profile: Profile, hold: Int = 100 * ms) -> (Outcome, List<Flash>) {
+  var reel = Reel(layout.format(), columns)
+  for picture in 0..3 {
+    reel.add_picture((index, edit levels) => levels.copy_from([0x5a, u8(index), u8(picture)]))
+  }
+
+  var flashes = List<Flash>(), covered = 0
+  outcome = run(reel, layout, profile, hold, span => {
+    expect span.start == covered and span.end > span.start
+    covered = span.end
+    bytes = span.column else return
+    expect bytes[2] == 0x5a
+    (picture, index) = (Int(bytes[0]), Int(bytes[1]))
+    if edit flashes.last() is some(last)
+        and (last.end, last.picture, last.index) == (span.start, picture, index) {
+      last.end = span.end
+    } else {
+      flashes.push(Flash {
+        start: span.start,
+        end: span.end,
+        angle: span.start_angle,
+        picture,
+        index,
+      })
+    }
+  })
+
+  expect covered == profile.end()
+  (outcome, flashes)
+}
+
+fn story(outcome: Outcome) -> List<(Int, State)> {
+  outcome.events.map(event => (event.at / ms, event.state))
+}
+
+fn rms_degrees(layout: Layout, profile: Profile) -> F64 {
+  360.0 * (observe(layout, profile).0.wobble.summary() else panic("it never lit")).rms
+}
+
+test "a perfect motor shows every column, and the pictures in rotation" {
+  (outcome, flashes) = observe(kit(), steady(420))
+  expect story(outcome) == [(220, :showing(2)), (300, :showing(0))]
+  expect outcome.columns_due == 5 * columns and flashes.size == 5 * columns
+  expect outcome.columns_late == 1  // The change at 300 ms comes too late to be shifted ahead.
+  expect rms_degrees(kit(), steady(299)) < 0.001
+}
+
+test "a rotor that jams goes dark when its pulse is 2% late, and stays dark" {
+  var profile = steady(310)
+  profile.speed = [
+    SetPoint { at_ms: 0, rpm: 1500.0 },
+    SetPoint { at_ms: 310, rpm: 1500.0 },
+    SetPoint { at_ms: 311, rpm: 0.0 },
+    SetPoint { at_ms: 600, rpm: 0.0 },
+  ]
+  (outcome, flashes) = observe(kit(), profile, hold: 1000 * ms)
+  expect story(outcome) == [(220, :showing(0)), (340, :overdue)]
+  expect ((try flashes.last()).end - (340 * ms + 12_801)).abs() <= 3
+}
+
+test "the lights come back after a lost pulse" {
+  profile = Profile {
+    ..steady(700),
+    sensor: Flaws { dropouts: [Dropout { from_ms: 290, to_ms: 310 }] },
+  }
+
+  outcome = observe(kit(), profile, hold: 1000 * ms).0
+  expect story(outcome)
+    == [(220, :showing(0)), (300, :overdue), (340, :unsteady), (540, :showing(0))]
+  expect outcome.turns == outcome.pulses + 1
+}
+
+test "a link that's too slow misses columns, and doesn't show them half shifted" {
+  (outcome, flashes) = observe(kit(serial_hz: 10_000), steady(420))
+  expect flashes.size == outcome.columns_on_time + outcome.columns_late
+  expect 0 < flashes.size < outcome.columns_due
+}
+
+test "the reported wobble is the one that's seen, and following the trend cuts it" {
+  profile = Profile { ..steady(2000), wander: [Wander { percent: 2.0, hz: 0.5 }] }
+  (outcome, flashes) = observe(kit(), profile, hold: 2000 * ms)
+  errors = flashes.map(flash => {
+    error = flash.angle - F64(flash.index) / F64(columns)
+    error - error.round()
+  })
+
+  mean = errors.sum() / F64(errors.size)
+  rms = (errors.sum(error => (error - mean).powi(2)) / F64(errors.size)).sqrt()
+  spread = (try errors.max_by(error => error)) - (try errors.min_by(error => error))
+  summary = try outcome.wobble.summary()
+  expect (summary.offset - mean).abs() < 1e-9 and (summary.rms - rms).abs() < 1e-9
+  expect (summary.peak_to_peak - spread).abs() < 1e-9
+
+  expect 360.0 * rms < 0.05
+  expect rms_degrees(kit(Tuning { trend_percent: 0 }), profile) > 6.0 * 360.0 * rms
+}

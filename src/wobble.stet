@@ -1,0 +1,46 @@
+// Measures how far columns land from their places. Every result is in turns, and clockwise is
+// positive.
+
+pub type Wobble {
+  pub readonly samples: Int = 0,
+  sum: F64 = 0.0,
+  sum_of_squares: F64 = 0.0,
+  least: F64 = F64.infinity(),
+  most: F64 = -F64.infinity(),
+}
+
+pub data Summary {
+  offset: F64,  // the mean error, which turns the whole picture and doesn't move it about
+  rms: F64,     // around that mean
+  peak_to_peak: F64,
+}
+
+pub fn Wobble.new() -> Wobble { Wobble {} }
+
+// Adds one column. Whole turns of difference don't count.
+pub fn Wobble.add(edit self, true_angle: F64, intended_angle: F64) {
+  difference = true_angle - intended_angle
+  error = difference - (difference + 0.5).floor()
+  @samples += 1
+  @sum += error
+  @sum_of_squares += error * error
+  @least = min(@least, error)
+  @most = max(@most, error)
+}
+
+pub fn Wobble.summary(self) -> Summary? {
+  if @samples == 0 { return none }
+  offset = @sum / F64(@samples)
+
+  // Rounding can leave the variance of equal errors a hair below 0.
+  variance = max(0.0, @sum_of_squares / F64(@samples) - offset * offset)
+  Summary { offset, rms: variance.sqrt(), peak_to_peak: @most - @least }
+}
+
+test "errors are measured around their mean, the short way around the circle" {
+  var wobble = Wobble()
+  expect wobble.summary() is none
+  wobble.add(7.875, 0.0)
+  wobble.add(9.125, 0.75)
+  expect wobble.summary() == Summary { offset: 0.125, rms: 0.25, peak_to_peak: 0.5 }
+}
