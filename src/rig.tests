@@ -1,7 +1,7 @@
 // These tests watch the lights from outside, and never ask the controller what it's doing.
 import ./layout { Arm }
 import ./motor { SetPoint, Wander }
-import ./predictor { Percent, Tuning }
+import ./predictor { Percent, Permille, Tuning }
 import ./sensor { Dropout, Flaws }
 
 const ms = 16_000
@@ -115,4 +115,126 @@ test "the reported wobble is the one that's seen, and following the trend cuts i
 
   expect 360.0 * rms < 0.05
   expect rms_degrees(kit(Tuning { trend_percent: 0 }), profile) > 6.0 * 360.0 * rms
+}
+
+// The rest of this file checks the rules on generated kits and motors.
+
+type RunMs = Int where 0 <= it <= 600
+type SpeedChange = Int where -100 <= it <= 100
+type FewTurns = Int where 1 <= it <= 4
+
+table Link | hz: Int {
+  quick    | 5_000_000
+  marginal | 28_800  // A column takes just as long to shift as to show.
+  slow     | 18_000
+}
+
+data Trial {
+  link: Link,
+  steady_turns: FewTurns,
+  steady_permille: Permille,
+  overdue_permille: Permille,
+  trend_percent: Percent,
+  speed_changes: [SpeedChange; 2],  // in percent
+  wander_permille: u8,
+  jitter_us: u8,
+  dropout: RunMs?,
+  false_pulse: RunMs?,
+  hold_ms: u8,
+  seed: u8,
+}
+
+fn Trial.tuning(self) -> Tuning {
+  Tuning {
+    min_rpm: 2000,
+    max_rpm: 4000,
+    steady_turns: @steady_turns,
+    steady_permille: @steady_permille,
+    overdue_permille: @overdue_permille,
+    trend_percent: @trend_percent,
+  }
+}
+
+fn Trial.profile(self) -> Profile {
+  var profile = Profile { ..steady(200, 3000.0), seed: @seed }
+  for i, change in @speed_changes {
+    profile.speed.push(SetPoint { at_ms: 400 + 200 * i, rpm: 3000.0 + 30.0 * F64(change) })
+  }
+
+  profile.wander.push(Wander { percent: F64(@wander_permille) / 10.0, hz: 1.3 })
+  profile.sensor.jitter_us = @jitter_us
+  if @dropout is some(at) {
+    profile.sensor.dropouts.push(Dropout { from_ms: at, to_ms: at + 25 })
+  }
+
+  if @false_pulse is some(at) { profile.sensor.false_pulses_ms.push(at) }
+  profile
+}
+
+fn pulses_of(profile: Profile) -> List<Int> {
+  var rotor = Rotor(profile), sensor = Sensor(profile.sensor, profile.seed), pulses = List<Int>()
+  while rotor.step() is some(step) {
+    if step.index_time() is some(time) { sensor.on_index(time) }
+  }
+
+  while sensor.next_pulse() is some(time) and time < profile.end() {
+    pulses.push(time)
+    sensor.remove_pulse()
+  }
+
+  pulses
+}
+
+// A plain version of the rules. For each pulse, it returns how long the lights may stay on if no
+// other follows, or none if they have to be dark.
+fn deadlines(pulses: [Int], tuning: Tuning) -> List<Int?> {
+  var allowed = List<Int?>(), is_steady = List<Bool>()
+  for i, pulse in pulses {
+    if i < 2 {
+      is_steady.push(false)
+      allowed.push(none)
+      continue
+    }
+
+    (earlier, later) = (pulses[i - 1] - pulses[i - 2], pulse - pulses[i - 1])
+    is_steady.push(
+      [earlier, later].all(period => 15 * ms <= period <= 30 * ms)
+        and (later - earlier).abs() <= earlier * tuning.steady_permille / 1000
+        and (allowed[i - 1] is none or pulse < (allowed[i - 1] else 0))
+    )
+
+    expected = later + (later - earlier) * tuning.trend_percent / 100
+    deadline = pulse + expected * (1000 + tuning.overdue_permille) / 1000 + 1
+    is_allowed = is_steady.last_items(tuning.steady_turns).all(steady_turn => steady_turn)
+    allowed.push(if is_allowed { deadline } else { none })
+  }
+
+  allowed
+}
+
+// A half-shifted column would make the chain panic.
+test "whatever the motor and sensor do, each turn is lit just when the rules allow" (trial: Trial) {
+  profile = trial.profile()
+  hold = (Int(trial.hold_ms) + 1) * ms
+  flashes = observe(kit(trial.tuning(), trial.link.hz), profile, hold).1
+  pulses = pulses_of(profile)
+  var checked = 0
+  for i, deadline in deadlines(pulses, trial.tuning()) {
+    (start, next) = (pulses[i], pulses.get(i + 1) else profile.end())
+    end = min(next, deadline else start)
+    turn = flashes.filter(flash => start <= flash.start < next)
+    checked += turn.size
+    expect turn.all(flash => flash.end <= end and flash.picture == start / hold % 3)
+    for k in 1..turn.size { expect turn[k - 1].index < turn[k].index }
+
+    // With a link that keeps up, a turn that may be lit is, from its first column to its end.
+    if trial.link is :quick and end - start > ms {
+      expect (try turn.first()).start - start <= 77 and (try turn.last()).end == end
+      for k, flash in turn {
+        expect flash.index == k and (k == 0 or turn[k - 1].end == flash.start)
+      }
+    }
+  }
+
+  expect checked == flashes.size
 }
