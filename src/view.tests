@@ -1,0 +1,67 @@
+// At 64 pixels across, a millimeter is a pixel.
+fn layout_of(take arms: List<Arm>) -> Layout {
+  Layout { columns: 4, bits: 8, serial_hz: 1, light_mm: 4.0, arms }
+}
+
+const tip = Arm { lights: 1, first_mm: 30.0, last_mm: 30.0 }
+const red: [u8] = [0, 0, 255]
+const black: [u8; 3] = [0, 0, 0]
+
+fn drawn(layout: Layout, arcs: [Arc]) -> Image {
+  var sheet = new_sheet(1, 64)
+  draw(edit sheet, 0, 64, layout, arcs)
+  sheet
+}
+
+fn pixel(image: Image, x: Int, y: Int) -> [u8; 3] {
+  at = 3 * (y * image.width + x)
+  [image.rgb[at], image.rgb[at + 1], image.rgb[at + 2]]
+}
+
+// Returns the tip's ring at the top right, bottom right, bottom left and top left.
+fn corners(image: Image) -> List<[u8; 3]> {
+  [(53, 10), (53, 53), (10, 53), (10, 10)].map(((x, y)) => pixel(image, x, y))
+}
+
+test "a light is seen where it was, and at its own radius" {
+  image = drawn(layout_of([tip]), [Arc { from: 7.0, to: 7.25, column: red }])
+  expect corners(image) == [[255, 0, 0], black, black, black]
+  expect pixel(image, 45, 18) == black and pixel(image, 63, 0) == black
+}
+
+test "an arm's angle is added, even across the top" {
+  layout = layout_of([Arm { ..tip, degrees: each(270.0, -90.0) }])
+  expect corners(drawn(layout, [Arc { from: 0.0, to: 0.5, column: red }]))
+    == [[255, 0, 0], black, black, [255, 0, 0]]
+}
+
+test "more passes are no brighter, and a dark one dims what was seen" {
+  arcs = [
+    Arc { from: 0.0, to: 0.75, column: red },
+    Arc { from: 0.75, to: 1.25, column: red },
+    Arc { from: 1.25, to: 1.5, column: none },
+  ]
+
+  expect corners(drawn(layout_of([tip]), arcs))
+    == [[255, 0, 0], [188, 0, 0], [255, 0, 0], [255, 0, 0]]
+}
+
+test "two lights on one ring are averaged" {
+  red_and_green: [u8] = [0, 255, 0, 0, 0, 255]
+  arcs = [0.0, 0.5].map(from => Arc { from, to: from + 0.5, column: red_and_green })
+  image = drawn(layout_of([tip, Arm { ..tip, degrees: 180.0 }]), arcs)
+  expect corners(image).all(color => color == [188, 188, 0])
+}
+
+test "a light on the hub is a dot" {
+  hub = Arm { lights: 1, first_mm: 0.0, last_mm: 0.0 }
+  arcs = [0.0, 0.5].map(from => Arc { from, to: from + 0.5, column: red })
+  expect pixel(drawn(layout_of([hub]), arcs), 32, 32) == [255, 0, 0]
+}
+
+test "views go four to a row" {
+  var sheet = new_sheet(6, 64)
+  draw(edit sheet, 5, 64, layout_of([tip]), [Arc { from: 0.0, to: 0.25, column: red }])
+  expect (sheet.width, sheet.height) == (256, 128)
+  expect pixel(sheet, 64 + 53, 64 + 10) == [255, 0, 0] and pixel(sheet, 53, 10) == black
+}
