@@ -3,15 +3,24 @@ import cli
 import io
 import json
 import system
+import ./eye { Eye }
 import ./layout { Layout }
+import ./motor { Profile }
 import ./packing { Reel }
 import ./picture
+import ./png
 import ./polar
 import ./report
+import ./rig
+import ./timer { Ticks }
+import ./view { Pixels }
 
 // Simulates a spinning bar of lights that paints pictures in the air.
 type Command =
-  | pack(layout: cli.File, pictures: Pictures, Pack)  // write the pictures as packed polar columns
+  // write the pictures as packed polar columns
+  | pack(layout: cli.File, pictures: Pictures, Pack)
+  // spin the wand, and report what's seen and how much it wobbles
+  | spin(layout: cli.File, motor: cli.File, pictures: Pictures, Spin)
 
 type Pictures = List<cli.File> where it.size > 0
 
@@ -19,8 +28,20 @@ data Pack {
   out: cli.File,  // where to write the columns
 }
 
+data Spin {
+  out: cli.File?,                    // where to write the eye's view, as a PNG
+  at: List<Duration>,                // when to look, such as 2.5s, in place of the run's end
+  hold: Hold = 1s,                   // how long before the next picture is asked for
+  persistence: Persistence = 100ms,  // how long light lingers in the eye
+  size: Pixels = 512,                // how many pixels each view is across
+}
+
+type Hold = Duration where 1us <= it <= 24h, "must be 1us to 24h"
+type Persistence = Duration where 1us <= it <= 1s, "must be 1us to 1s"
+
 Command is cli.Cli
 Pack is cli.Cli { out as "-o --out FILE" }
+Spin is cli.Cli { out as "-o --out FILE" }
 
 // Each case holds the message for the user.
 type Failure = bad_input(Text) | write_failed(Text)
@@ -40,6 +61,7 @@ fn main() -> u8 {
 fn run(command: Command) {
   match command {
     :pack(layout, pictures, options) => pack(layout, pictures, options)
+    :spin(layout, motor, pictures, options) => spin(layout, motor, pictures, options)
   }
 }
 
@@ -50,6 +72,46 @@ fn pack(layout_file: cli.File, pictures: [cli.File], options: Pack) {
   reel = read_reel(layout, pictures)
   write(out, reel.bytes)
   write(none, report.describe_reel(reel, layout))
+}
+
+fn spin(layout_file: cli.File, motor_file: cli.File, pictures: [cli.File], options: Spin) {
+  out = options.out?.path()
+  if out is some(path) {
+    refuse_to_replace(path, [layout_file, motor_file] + pictures)
+  } else if not options.at.is_empty() {
+    fail Failure.bad_input("--at needs --out")
+  }
+
+  layout = read_json<Layout>(layout_file)
+  profile = read_json<Profile>(motor_file)
+  looks = if out is none { List<Ticks>() } else { look_times(options.at, profile) }
+  reel = read_reel(layout, pictures)
+  heading = report.describe_reel(reel, layout)
+
+  var eye = Eye(looks, timer.from_duration(options.persistence), reel.format.column_size())
+  outcome =
+    rig.run(reel, layout, profile, timer.from_duration(options.hold), span => eye.watch(span))
+  if out is not none {
+    var sheet = view.new_sheet(looks.size, options.size)
+    for number, look in looks {
+      view.draw(edit sheet, number, options.size, layout, eye.arcs_at(look))
+    }
+
+    write(out, png.encode(sheet))
+  }
+
+  write(none, heading + report.describe_run(outcome, layout, profile))
+}
+
+fn look_times(asked: [Duration], profile: Profile) -> List<Ticks> {
+  if asked.is_empty() { return [profile.end()] }
+  if asked.any(time => not (0s <= time <= 24h) or timer.from_duration(time) > profile.end()) {
+    fail Failure.bad_input(
+      "--at must be within the run, which ends at {report.seconds(profile.end())}"
+    )
+  }
+
+  asked.map(time => timer.from_duration(time))
 }
 
 fn refuse_to_replace(out: Path, inputs: [cli.File]) {

@@ -8,11 +8,22 @@ const layout_json: Str = """
    "arms": [\{"lights": 1, "first_mm": 9, "last_mm": 9}]}
   """
 
+const motor_json: Str = """
+  \{"speed": [\{"at_ms": 0, "rpm": 1500}, \{"at_ms": 490, "rpm": 1500}],
+   "wander": [\{"percent": 0, "hz": 1}], "seed": 3,
+   "sensor": \{"jitter_us": 0, "false_pulses_ms": [430], "dropouts": [\{"from_ms": 1, "to_ms": 2}]}}
+  """
+
 // The top row is red and green, and the bottom row is blue and white.
 const quarters: Str = "P3 2 2 1  1 0 0  0 1 0  0 0 1  1 1 1"
 
 fn with_wand(scene: fn()) {
-  files = [("layout", layout_json), ("quarters", quarters), ("red", "P3 1 1 1  1 0 0")]
+  files = [
+    ("layout", layout_json),
+    ("motor", motor_json),
+    ("quarters", quarters),
+    ("red", "P3 1 1 1  1 0 0"),
+  ]
   scenarios.run(main, autostart: false, files: files.map(x => (x.0, x.1.bytes)), scene)
 }
 
@@ -58,4 +69,52 @@ test "output that can't be written has its own exit code" with scenarios {
 
 test "whatever fails, the columns are written whole or not at all" with scenarios {
   with_wand(() => check_all_or_nothing("pack layout quarters -o out"))
+}
+
+test "spin tells the story of the run, and how much the picture wobbled" with scenarios {
+  with_wand(() => {
+    // The only error is the timer's rounding, and a tick is 0.0006 degrees.
+    expected = """
+      packed   2 pictures of 4 columns, 2 bytes to a column, 16 bytes in all
+      link     160.0 us to shift a column, which keeps up to 93750 rpm
+      run      0.490s, 12 turns, 13 pulses
+               0.000s  dark: waiting for a steady speed
+               0.220s  picture 1
+               0.340s  picture 2
+               0.430s  dark: waiting for a steady speed
+      columns  21 on time, 0 late, 0 missed
+      wobble   0.000 degrees (0.00 mm at the rim) rms
+               0.001 degrees (0.00 mm at the rim) peak to peak
+      offset   0.001 degrees (0.00 mm at the rim) clockwise
+
+      """
+
+    expect run_command("spin layout motor quarters red --hold 310ms")
+      == CommandResult { stdout: expected }
+  })
+}
+
+test "a motor that's never steady gives a black view and no wobble" with scenarios {
+  with_wand(() => {
+    write_file("slow", motor_json.replace("1500", each("0", "599")))
+    result = run_command("spin layout slow red -o out --size 16")
+    expect result.exit_code == 0
+    expect result.stdout.ends_with("since the speed was never steady within 600 to 6000 rpm\n")
+    expect read_file_bytes("out") == png.encode(view.new_sheet(1, 16))
+  })
+}
+
+test "spin refuses times that make no sense, and won't overwrite the profile" with scenarios {
+  with_wand(() => {
+    spin = "spin layout motor red"
+    expect run_command("{spin} -o out --at 491ms")
+      == refusal("--at must be within the run, which ends at 0.490s")
+    expect run_command("{spin} -o motor") == refusal("--out would replace the input motor")
+    for options in ["--at 1ms", "-o out --at=-1s", "--hold 0s", "--persistence 2s", "--size 15"] {
+      expect run_command("{spin} {options}").exit_code == 2
+    }
+
+    expect read_file("out") is none
+    expect run_command("{spin} -o out --size 17 --at 0s --at 490ms").exit_code == 0
+  })
 }

@@ -1,8 +1,11 @@
 // Words the results for the kit's designer.
+import math { tau }
 import ./chain { shift_ticks }
 import ./layout { Layout }
+import ./motor { Profile }
 import ./packing { Reel }
-import ./timer { ticks_per_minute, ticks_per_second }
+import ./rig { Outcome, State }
+import ./timer { Ticks, ticks_per_minute, ticks_per_second }
 
 pub fn describe_reel(reel: Reel, layout: Layout) -> Text {
   size = reel.format.column_size()
@@ -12,4 +15,44 @@ pub fn describe_reel(reel: Reel, layout: Layout) -> Text {
   "packed   {reel.pictures.with_noun("picture", "pictures")} of {reel.columns} columns, "
     + "{size.with_noun("byte", "bytes")} to a column, {reel.bytes.size} bytes in all\n"
     + "link     {microseconds.to_fixed(1)} us to shift a column, which keeps up to {top_rpm} rpm\n"
+}
+
+pub fn describe_run(outcome: Outcome, layout: Layout, profile: Profile) -> Text {
+  var text = "run      {seconds(profile.end())}, {outcome.turns.with_noun("turn", "turns")}, "
+    + "{outcome.pulses.with_noun("pulse", "pulses")}\n"
+
+  text.add(describe_change(0, :unsteady))
+  for event in outcome.events { text.add(describe_change(event.at, event.state)) }
+
+  wobble = outcome.wobble.summary() else {
+    range = "{layout.controller.min_rpm} to {layout.controller.max_rpm} rpm"
+    return text + "wobble   not measured, since the speed was never steady within {range}\n"
+  }
+
+  missed = outcome.columns_due - outcome.columns_on_time - outcome.columns_late
+  text.add(
+    "columns  {outcome.columns_on_time} on time, {outcome.columns_late} late, {missed} missed\n"
+  )
+  text.add("wobble   {describe_angle(wobble.rms, layout)} rms\n")
+  text.add("         {describe_angle(wobble.peak_to_peak, layout)} peak to peak\n")
+
+  direction = if wobble.offset < 0.0 { "counterclockwise" } else { "clockwise" }
+  text.add("offset   {describe_angle(wobble.offset.abs(), layout)} {direction}\n")
+  text
+}
+
+pub fn seconds(time: Ticks) -> Text { "{(F64(time) / F64(ticks_per_second)).to_fixed(3)}s" }
+
+fn describe_change(time: Ticks, state: State) -> Text {
+  description = match state {
+    :showing(picture) => "picture {picture + 1}"
+    :overdue => "dark: a pulse is overdue"
+    :unsteady => "dark: waiting for a steady speed"
+  }
+
+  "{seconds(time).pad_start(15)}  {description}\n"
+}
+
+fn describe_angle(turns: F64, layout: Layout) -> Text {
+  "{(360.0 * turns).to_fixed(3)} degrees ({(tau * turns * layout.radius_mm()).to_fixed(2)} mm at the rim)"
 }

@@ -10,3 +10,9 @@ pub type Ticks = Int where 0 <= it <= 1 << 60
 pub type Milliseconds = Int where 0 <= it <= 86_400_000
 
 pub fn from_ms(time: Milliseconds) -> Ticks { time * (ticks_per_second / 1000) }
+
+pub fn from_duration(time: Duration) -> Ticks {
+  require 0s <= time <= 24h
+
+  time.micros() * (ticks_per_second / 1_000_000)
+}
