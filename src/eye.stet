@@ -1,4 +1,5 @@
 // Remembers what the lights did just before each moment at which somebody looks.
+import ./motor { step_ticks }
 import ./rig { Span }
 import ./timer { Ticks }
 
@@ -32,7 +33,19 @@ fn Eye.remember(edit self, span: Span) {
     column_at = @columns.size - column.size
   }
 
+  // A fast rotor can pass millions of columns a second with no change in the lights. Joining them
+  // keeps drawing quick, and stopping at a step keeps each memory under a turn and at an even
+  // speed.
   Span { start, end, start_angle, end_angle, .. } = span
+  if edit @memories.last() is some(last)
+      and last.end == start
+      and last.column_at == column_at
+      and end - last.start <= step_ticks {
+    last.end = end
+    last.end_angle = end_angle
+    return
+  }
+
   @memories.push(Memory { start, end, start_angle, end_angle, column_at })
 }
 

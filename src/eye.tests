@@ -26,3 +26,14 @@ test "each look sees just the time that lingers, in whatever order they're given
 }
 
 test "what nobody looks at isn't kept" { expect eye_after_run([44]).memories.size == 2 }
+
+test "spans that look the same are joined, up to a step of the rotor" {
+  var eye = Eye([10_000], 10_000, 1)
+  for start in 0..10_000 {
+    (start_angle, end_angle) = (F64(start), F64(start + 1))
+    eye.watch(Span { start, end: start + 1, start_angle, end_angle, column: none })
+  }
+
+  expect seen(eye, 10_000)
+    == [(0.0, 4000.0, none), (4000.0, 8000.0, none), (8000.0, 10_000.0, none)]
+}

@@ -39,7 +39,7 @@ fn is_timeline(points: [SetPoint]) -> Bool {
 pub fn Profile.end(self) -> Ticks { timer.from_ms(@speed[@speed.size - 1].at_ms) }
 
 // A quarter of a millisecond, so that every set point falls between two steps.
-const step_ticks = ticks_per_second / 4000
+pub const step_ticks = ticks_per_second / 4000
 
 // A short time, over which the speed is taken to be constant. Angles are in turns, and the rotor
 // passes the index sensor at each whole number.

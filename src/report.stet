@@ -12,8 +12,8 @@ pub fn describe_reel(reel: Reel, layout: Layout) -> Text {
   shift = shift_ticks(size, layout.serial_hz)
   microseconds = 1e6 * F64(shift) / F64(ticks_per_second)
   top_rpm = ticks_per_minute / (shift * reel.columns)
-  "packed   {reel.pictures.with_noun("picture", "pictures")} of {reel.columns} columns, "
-    + "{size.with_noun("byte", "bytes")} to a column, {reel.bytes.size} bytes in all\n"
+  "packed   {reel.pictures.with_noun("picture", "pictures")} of {reel.columns.with_commas()} columns, "
+    + "{size.with_noun("byte", "bytes")} to a column, {reel.bytes.size.with_commas()} bytes in all\n"
     + "link     {microseconds.to_fixed(1)} us to shift a column, which keeps up to {top_rpm} rpm\n"
 }
 
@@ -31,7 +31,7 @@ pub fn describe_run(outcome: Outcome, layout: Layout, profile: Profile) -> Text 
 
   missed = outcome.columns_due - outcome.columns_on_time - outcome.columns_late
   text.add(
-    "columns  {outcome.columns_on_time} on time, {outcome.columns_late} late, {missed} missed\n"
+    "columns  {outcome.columns_on_time.with_commas()} on time, {outcome.columns_late.with_commas()} late, {missed.with_commas()} missed\n"
   )
   text.add("wobble   {describe_angle(wobble.rms, layout)} rms\n")
   text.add("         {describe_angle(wobble.peak_to_peak, layout)} peak to peak\n")

@@ -1,0 +1,21 @@
+#!/bin/sh
+# Runs the built program, $PROGRAM, at the limits: the most lights and columns at the highest speed,
+# and then a long run. It starts in an empty folder.
+set -eu
+demo=$(dirname "$0")/../demo
+
+cat > layout.json <<'END'
+{"columns": 16384, "bits": 8, "serial_hz": 1000000000, "light_mm": 0.2,
+ "arms": [{"lights": 4096, "first_mm": 0, "last_mm": 800}],
+ "controller": {"min_rpm": 10, "max_rpm": 100000}}
+END
+echo '{"speed": [{"at_ms": 0, "rpm": 99000}, {"at_ms": 40, "rpm": 99000}]}' > fast.json
+"$PROGRAM" spin layout.json fast.json "$demo/planet.ppm" -o eye.png --persistence 1s > report
+grep -q '201,326,592 bytes in all' report
+grep -q '66 turns, 66 pulses' report
+
+# After an hour, the picture is as steady as it was in the first seconds.
+sed 's/"at_ms": 6000/"at_ms": 3600000/' "$demo/motor.json" > hour.json
+"$PROGRAM" spin "$demo/layout.json" hour.json "$demo/clock.ppm" -o eye.png > report
+grep -q ' 0 missed' report
+grep -q 'wobble   0\.07. degrees' report
