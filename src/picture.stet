@@ -10,10 +10,9 @@ type FullScale = Int where 1 <= it <= 65_535
 pub type Picture { pub readonly width: Side, pub readonly height: Side, pixels: List<Color> }
   where pixels.size == width * height
 
-// Returns the pixel that covers a point, or black if it's outside. The top left corner is (0, 0).
-pub fn Picture.color_at(self, x: F64, y: F64) -> Color {
-  if not (0.0 <= x < F64(@width) and 0.0 <= y < F64(@height)) { return [0.0; 3] }
-  @pixels[y.to_int_clamped(0, @height - 1) * @width + x.to_int_clamped(0, @width - 1)]
+// Returns a pixel, or black outside the picture. The top left one is (0, 0).
+pub fn Picture.color_at(self, x: Int, y: Int) -> Color {
+  if 0 <= x < @width and 0 <= y < @height { @pixels[y * @width + x] } else { [0.0; 3] }
 }
 
 pub table Problem | message: Str {

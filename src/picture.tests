@@ -3,14 +3,14 @@ fn binary(header: Str, samples: [u8]) -> List<u8> { concat([header, samples]) }
 test "text and binary pictures read the same" {
   text = decode("P3 # a comment\n2 1\n255\n255 0 0 # red\n 0 10 255\n")
   expect text.width == 2 and text.height == 1
-  expect text.color_at(0.5, 0.5) == [1.0, 0.0, 0.0]
+  expect text.color_at(0, 0) == [1.0, 0.0, 0.0]
   expect decode(binary("P6\n2 1\n255\n", [255, 0, 0, 0, 10, 255])) == text
   expect decode(binary("P6 2 1 65535#c\n", [255, 255, 0, 0, 0, 0, 0, 0, 10, 10, 255, 255])) == text
 }
 
 test "a gray pixel sets all three channels, in rows from the top" {
   picture = decode("P2 2 2 1  0 1  0 0")
-  expect picture.color_at(1.0, 0.0) == [1.0; 3] and picture.color_at(0.0, 1.0) == [0.0; 3]
+  expect picture.color_at(1, 0) == [1.0; 3] and picture.color_at(0, 1) == [0.0; 3]
   expect decode(binary("P5 2 2 1\n", [0, 1, 0, 0])) == picture
 }
 
@@ -20,11 +20,11 @@ test "a first binary sample may look like a blank or a comment" {
 }
 
 test "values are sRGB, so middle gray is about a fifth of the light" {
-  expect (decode("P2 1 1 255 128").color_at(0.0, 0.0)[0] - 0.2158).abs() < 0.0001
+  expect (decode("P2 1 1 255 128").color_at(0, 0)[0] - 0.2158).abs() < 0.0001
 }
 
 test "all around a picture is black" {
-  (x, y) = each((-0.1, 0.5), (1.0, 0.5), (0.5, -0.1), (0.5, 1.0))
+  (x, y) = each((-1, 0), (1, 0), (0, -1), (0, 1))
   expect decode("P2 1 1 1 1").color_at(x, y) == [0.0; 3]
 }
 

@@ -11,59 +11,76 @@ import ./picture { Color, Picture }
 // Each light's level is the average of this many points each way, over the patch that it sweeps.
 const samples = 4
 
-data Direction { right: F64, down: F64 }
+// Points are found in fixed point, which is several times as quick as converting floats to indexes.
+const direction_bits = 24
+const distance_bits = 8
+const point_bits = direction_bits + distance_bits
+
+data Direction { right: i32, down: i32 }
+
+// Where one light's samples are along its arm, from the hub.
+type Distances = [Int; samples]
 
 pub fn add_picture(edit reel: Reel, layout: Layout, picture: Picture) {
   require reel.format == layout.format() and reel.columns == layout.columns
 
-  pixels_per_mm = F64(max(picture.width, picture.height)) / (2.0 * layout.radius_mm())
-  light_width = layout.light_mm * pixels_per_mm
+  distances = sample_distances(layout, picture)
   full_level = reel.format.full_level()
   var errors = List.filled_by(reel.format.channels(), starting_error)
   reel.add_picture((column, edit levels) => {
-    var channel = 0
+    var light = 0
     for arm in layout.arms {
       directions = arrays.filled_by<samples, Direction>(sample => {
         direction(arm.turns() + (F64(column) + sample_offset(sample)) / F64(layout.columns))
       })
 
-      for light in 0..arm.lights {
-        color = patch_color(picture, directions, arm.radius_mm(light) * pixels_per_mm, light_width)
-        for amount in color {
+      for _ in 0..arm.lights {
+        for primary, amount in patch_color(picture, directions, distances[light]) {
+          channel = channels_per_light * light + primary
           levels[channel] = dither(amount, full_level, edit errors[channel])
-          channel += 1
         }
+
+        light += 1
       }
     }
   })
 }
 
+fn sample_distances(layout: Layout, picture: Picture) -> List<Distances> {
+  pixels_per_mm = F64(max(picture.width, picture.height)) / (2.0 * layout.radius_mm())
+  layout.arms.flat_map(arm => List.filled_by(arm.lights, light => {
+    arrays.filled_by<samples, Int>(sample => {
+      mm = arm.radius_mm(light) + (sample_offset(sample) - 0.5) * layout.light_mm
+      to_fixed_point(mm * pixels_per_mm, distance_bits)
+    })
+  }))
+}
+
 fn sample_offset(sample: Int) -> F64 { (F64(sample) + 0.5) / F64(samples) }
 
 fn direction(turns: F64) -> Direction {
-  Direction { right: (tau * turns).sin(), down: -(tau * turns).cos() }
+  Direction {
+    right: i32(to_fixed_point((tau * turns).sin(), direction_bits)),
+    down: i32(to_fixed_point(-(tau * turns).cos(), direction_bits)),
+  }
 }
 
-// The radius and the width are in pixels.
-fn patch_color(
-  picture: Picture,
-  directions: [Direction; samples],
-  radius: F64,
-  width: F64,
-) -> Color {
-  (hub_x, hub_y) = (F64(picture.width) / 2.0, F64(picture.height) / 2.0)
+fn to_fixed_point(number: F64, bits: Int) -> Int {
+  (number * F64(1 << bits)).round().to_int() else panic("every sample is near the picture")
+}
+
+fn patch_color(picture: Picture, directions: [Direction; samples], distances: Distances) -> Color {
+  (hub_x, hub_y) = (picture.width << (point_bits - 1), picture.height << (point_bits - 1))
   var total: Color = [0.0; 3]
-  for sample in 0..samples {
-    distance = radius + (sample_offset(sample) - 0.5) * width
+  for distance in distances {
     for toward in directions {
-      color = picture.color_at(hub_x + distance * toward.right, hub_y + distance * toward.down)
-      for channel in 0..3 {
-        total[channel] += color[channel] * (1.0 / F32(samples * samples))
-      }
+      (x, y) = (hub_x + distance * toward.right, hub_y + distance * toward.down)
+      color = picture.color_at(x >> point_bits, y >> point_bits)
+      for primary in 0..3 { total[primary] += color[primary] }
     }
   }
 
-  total
+  arrays.map(total, sum => sum / F32(samples * samples))
 }
 
 // Returns the nearest level, and carries what was rounded off to the same light's next column,

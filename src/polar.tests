@@ -45,7 +45,7 @@ test "a wide picture isn't stretched, and has black above and below" {
 
 test "around a ring, the levels add up to the picture's light" (gray: u8, bits: Depth) {
   picture = "P2 1 1 255 {gray}"
-  wanted = 500.0 * F64(decode(picture).color_at(0.0, 0.0)[0]) * F64((1 << bits) - 1)
+  wanted = 500.0 * F64(decode(picture).color_at(0, 0)[0]) * F64((1 << bits) - 1)
   total = ring(layout_of(500, bits, [one_light]), picture, 0).sum(color => Int(color[0]))
   expect (F64(total) - wanted).abs() < 1.1
 }
