@@ -52,7 +52,9 @@ pub fn Controller.alarm(self) -> Int? {
 }
 
 pub fn Controller.on_pulse(edit self, now: Ticks) {
+  // A turn starts exactly when this pulse shows that the speed is steady, with the chosen picture.
   claim (@mode is :painting(_)) == (@predictor.forecast is not none)
+  claim if @predictor.forecast is some(forecast) { forecast.start == now }
   claim if @mode is :painting(turn) {
     turn.due() == ColumnId { picture: old @next_picture, index: 0 }
   }

@@ -64,6 +64,7 @@ pub fn Feeder.light(edit self, id: ColumnId) {
 
 pub fn Feeder.darken(edit self) {
   claim @lit is none and Drivers.blank called and Drivers.show never called
+  claim Drivers.shift never called and @loaded == old @loaded
 
   Drivers.blank()
   @lit = none
