@@ -3,7 +3,7 @@
 ## Open questions about the spec
 - **What is "steady"?** Taken as several turns in a row that are inside a speed range, each close in length to the one before. So a slow, even change of speed counts as steady. The layout file sets the numbers.
 - **When is a pulse "overdue"?** Taken as later than predicted by more than a share of the turn, which the layout file sets. The speed then has to be steady all over again.
-- **Which loop has no division?** Taken as all that runs for each column, in the controller and in the simulation around it. Work that's done once a turn may divide.
+- **Which loop has no division?** Taken as all that runs for each column while the wand spins, in the controller and in the simulation around it. Work that's done once a turn may divide, and so may packing the pictures and drawing the view.
 - **Which file formats?** The spec names none. Pictures are PPM or PGM, layouts and motor profiles are JSON, and the eye's view is a PNG.
 
 ## Rules that must always hold
@@ -13,3 +13,14 @@
 4. The lights go dark when an expected pulse is overdue, so a stalled wand never stays lit.
 5. The picture stands still and the right way up while the motor wanders, and the wobble that's reported is the real one.
 6. The per-column loop never divides.
+
+## Other rules
+- A column is lit only in its own time. If it isn't fully shifted by its start, the lights are dark until it is, and if its time runs out first it's missed.
+- An early pulse cuts off the turn's last columns, and they aren't counted as missed. While a pulse is late but not overdue, the last column stays lit.
+- The controller knows only the pulses. A sensor that evenly lost every second pulse would look like half the speed, and only `min_rpm` guards against that.
+- Wobble is measured at every column that comes due, even one that's late or missed, so it judges the forecast and not the link.
+- Pictures are asked for from time 0, whether or not the lights are on, so the first to be seen may not be the first that was named.
+- The rotor starts half a turn from the sensor. The same files and options always give the same results.
+- In the view, a point is as bright as the average of the passes over it. Rings near the hub are no brighter than the rest, as if the lights' currents were trimmed, and lights that overlap are averaged.
+- A run whose lights never come on isn't an error. It reports no wobble, and its view is black.
+- `--out` may not name one of the inputs, and is written whole or not at all.

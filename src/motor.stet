@@ -66,10 +66,8 @@ pub type Rotor {
   waves: List<Wave>,
   ramp_index: Size = 0,
   now: Ticks = 0,
-  pub readonly angle: F64 = starting_angle,
+  angle: F64 = 0.5,  // It starts opposite the sensor.
 }
-
-pub const starting_angle = 0.5
 
 pub fn Rotor.new(profile: Profile) -> Rotor {
   points = profile.speed
