@@ -37,7 +37,7 @@ pub fn Controller.new(take reel: Reel, tuning: Tuning) -> Controller {
 pub fn Controller.request(edit self, picture: Size) uses nothing {
   require picture < @feeder.reel.pictures
 
-  claim @next_picture == picture and @mode == old @mode
+  claim identical(self, Controller { ..old self, next_picture: picture })
 
   @next_picture = picture
 }
@@ -54,7 +54,10 @@ pub fn Controller.alarm(self) -> Int? {
 pub fn Controller.on_pulse(edit self, now: Ticks) {
   // A turn starts exactly when this pulse shows that the speed is steady, with the chosen picture.
   claim (@mode is :painting(_)) == (@predictor.forecast is not none)
+  claim @predictor.pulses == old @predictor.pulses + [now]
+  claim @predictor.tuning == old @predictor.tuning
   claim if @predictor.forecast is some(forecast) { forecast.start == now }
+  claim before Feeder.light(_, id) { id == ColumnId { picture: old @next_picture, index: 0 } }
   claim if @mode is :painting(turn) {
     turn.due() == ColumnId { picture: old @next_picture, index: 0 }
   }
@@ -83,6 +86,9 @@ pub fn Controller.on_wake(edit self, now: Ticks) {
     old @mode is :painting(earlier) and turn.picture == earlier.picture
   }
 
+  claim before Feeder.light(_, id) { old @mode is :painting(turn) and id.picture == turn.picture }
+  claim identical(@predictor, old @predictor)
+
   // The turn goes on until its pulse is overdue, and no longer.
   claim if old @mode is :painting(turn) { (@mode is :painting(_)) == (now < turn.overdue_at) }
   claim if @mode is not :painting(_) { Drivers.blank called and Drivers.show never called }
@@ -96,6 +102,8 @@ pub fn Controller.on_wake(edit self, now: Ticks) {
 
 // Lights the column that's due, and starts shifting the one after it.
 fn drive(edit feeder: Feeder, mode: Mode, next_picture: Size) {
+  claim before Feeder.light(_, id) { mode is :painting(turn) and id == turn.due() }
+
   next_turn = ColumnId { picture: next_picture, index: 0 }
   :painting(turn) = mode else {
     feeder.darken()

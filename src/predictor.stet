@@ -39,7 +39,7 @@ pub type Predictor {
   last_pulse: Ticks? = none,
   last_period: Period? = none,  // This is none if the last turn was outside the speed range.
   steady_turns: Size = 0,       // It stops counting once there are enough.
-  pulses: ProofOnly<List<Int>> = proof_only([]),
+  pub readonly pulses: ProofOnly<List<Int>> = proof_only([]),
 }
   // There's a forecast only after enough steady turns, and it's for the turn now under way.
   claim @steady_turns <= @tuning.steady_turns
