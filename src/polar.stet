@@ -2,7 +2,6 @@
 //
 // Angles run clockwise from the top. While column n of N is lit, the rotor goes from n/N to (n+1)/N
 // of a turn past the index. A picture is centered on the hub, with its longer side across the disc.
-import arrays
 import math { tau }
 import ./layout { Layout }
 import ./packing { Reel, channels_per_light }
@@ -30,9 +29,11 @@ pub fn add_picture(edit reel: Reel, layout: Layout, picture: Picture) {
   reel.add_picture((column, edit levels) => {
     var light = 0
     for arm in layout.arms {
-      directions = arrays.filled_by<samples, Direction>(sample => {
-        direction(arm.turns() + (F64(column) + sample_offset(sample)) / F64(layout.columns))
-      })
+      var directions = [Direction { right: 0, down: 0 }; samples]
+      for sample, edit toward in directions {
+        toward =
+          direction(arm.turns() + (F64(column) + sample_offset(sample)) / F64(layout.columns))
+      }
 
       for _ in 0..arm.lights {
         for primary, amount in patch_color(picture, directions, distances[light]) {
@@ -49,10 +50,13 @@ pub fn add_picture(edit reel: Reel, layout: Layout, picture: Picture) {
 fn sample_distances(layout: Layout, picture: Picture) -> List<Distances> {
   pixels_per_mm = F64(max(picture.width, picture.height)) / (2.0 * layout.radius_mm())
   layout.arms.flat_map(arm => List.filled_by(arm.lights, light => {
-    arrays.filled_by<samples, Int>(sample => {
+    var distances: Distances = [0; samples]
+    for sample, edit distance in distances {
       mm = arm.radius_mm(light) + (sample_offset(sample) - 0.5) * layout.light_mm
-      to_fixed_point(mm * pixels_per_mm, distance_bits)
-    })
+      distance = to_fixed_point(mm * pixels_per_mm, distance_bits)
+    }
+
+    distances
   }))
 }
 
@@ -80,7 +84,8 @@ fn patch_color(picture: Picture, directions: [Direction; samples], distances: Di
     }
   }
 
-  arrays.map(total, sum => sum / F32(samples * samples))
+  for edit sum in total { sum /= F32(samples * samples) }
+  total
 }
 
 // Returns the nearest level, and carries what was rounded off to the same light's next column,

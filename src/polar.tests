@@ -12,7 +12,9 @@ fn ring(layout: Layout, picture: Str, light: Size) -> List<[u8; 3]> {
   add_picture(edit reel, layout, decode(picture))
   List.filled_by(layout.columns, index => {
     column = reel.column(ColumnId { picture: 0, index })
-    arrays.filled_by<3, u8>(channel => reel.format.level(column, 3 * light + channel))
+    var color = [u8(0); 3]
+    for primary, edit level in color { level = reel.format.level(column, 3 * light + primary) }
+    color
   })
 }
 

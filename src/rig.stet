@@ -1,5 +1,4 @@
 // Runs the rotor, the sensor and the board together, from one interrupt to the next.
-import hint
 import ./board { Board }
 import ./controller { Mode }
 import ./layout { Layout }
@@ -75,9 +74,8 @@ pub fn run(
 }
 
 // This is the per-column loop. Only `deliver_pulse`, which runs once a turn, may divide.
+// test/no-division.py looks for both by name.
 fn Rig.run_columns(edit self, step: Step, watch: fn(Span)) {
-  hint.no_inline()  // test/no-division.py looks for this function in the machine code.
-
   var now = step.start, angle = step.start_angle
   while now < step.end {
     if now == @next_request { @request_next_picture() }
@@ -115,8 +113,6 @@ fn Rig.request_next_picture(edit self) {
 }
 
 fn Rig.deliver_pulse(edit self, now: Ticks, angle: F64) {
-  hint.no_inline()  // test/no-division.py leaves this function out.
-
   @sensor.remove_pulse()
   @board.pulse(now)
   @outcome.pulses += 1
