@@ -126,7 +126,9 @@ fn Rig.observe(edit self, now: Ticks, angle: F64) {
   is_lit = @board.chain.lit_column() is not none
   if @board.controller.mode is :painting(turn) and turn.sweep.column >= @columns_begun {
     column = turn.sweep.column
-    @outcome.wobble.add(angle, F64(column) * @turns_per_column)
+
+    // Columns that are shorter than a tick come due several at a time.
+    for due in @columns_begun..=column { @outcome.wobble.add(angle, F64(due) * @turns_per_column) }
     @outcome.columns_due += column + 1 - @columns_begun
     @outcome.columns_on_time += Int(is_lit)
     @columns_begun = column + 1

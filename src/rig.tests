@@ -1,8 +1,9 @@
 // These tests watch the lights from outside, and never ask the controller what it's doing.
 import ./layout { Arm }
 import ./motor { SetPoint, Wander }
-import ./predictor { Percent, Permille, Tuning }
+import ./predictor { Percent, Permille, Predictor, Tuning }
 import ./sensor { Dropout, Flaws }
+import ./sweep { Sweep }
 
 const ms = 16_000
 const columns = 24
@@ -101,20 +102,89 @@ test "a link that's too slow misses columns, and doesn't show them half shifted"
 test "the reported wobble is the one that's seen, and following the trend cuts it" {
   profile = Profile { ..steady(2000), wander: [Wander { percent: 2.0, hz: 0.5 }] }
   (outcome, flashes) = observe(kit(), profile, hold: 2000 * ms)
-  errors = flashes.map(flash => {
-    error = flash.angle - F64(flash.index) / F64(columns)
-    error - error.round()
-  })
+  expect_wobble(outcome, flashes.map(flash => flash.angle - F64(flash.index) / F64(columns)))
 
+  rms = rms_degrees(kit(), profile)
+  expect rms < 0.05
+  expect rms_degrees(kit(Tuning { trend_percent: 0 }), profile) > 6.0 * rms
+}
+
+// Expects the wobble of columns that were this many turns from their places.
+fn expect_wobble(outcome: Outcome, differences: [F64]) {
+  expect outcome.wobble.samples == differences.size
+  summary = outcome.wobble.summary() else return
+  errors = differences.map(difference => difference - difference.round())
   mean = errors.sum() / F64(errors.size)
   rms = (errors.sum(error => (error - mean).powi(2)) / F64(errors.size)).sqrt()
-  spread = (try errors.max_by(error => error)) - (try errors.min_by(error => error))
-  summary = try outcome.wobble.summary()
+  sorted = errors.sorted_by(error => error)
   expect (summary.offset - mean).abs() < 1e-9 and (summary.rms - rms).abs() < 1e-9
-  expect (summary.peak_to_peak - spread).abs() < 1e-9
+  expect (summary.peak_to_peak - (sorted[sorted.size - 1] - sorted[0])).abs() < 1e-9
+}
 
-  expect 360.0 * rms < 0.05
-  expect rms_degrees(kit(Tuning { trend_percent: 0 }), profile) > 6.0 * 360.0 * rms
+data Due { at: Int, index: Int }
+
+// Returns every column that the forecasts call for. It has no board, so the link plays no part.
+fn columns_due(layout: Layout, profile: Profile) -> List<Due> {
+  pulses = pulses_of(profile)
+  var predictor = Predictor(layout.controller), due = List<Due>()
+  for i, pulse in pulses {
+    predictor.on_pulse(pulse)
+    forecast = predictor.forecast else continue
+    last_tick = min(forecast.overdue_at - 1, pulses.get(i + 1) else profile.end() - 1)
+    due.push(Due { at: pulse, index: 0 })
+    var sweep = Sweep(forecast, layout.columns)
+    while sweep.column_end() is some(at) and at <= last_tick {
+      first = sweep.column + 1
+      sweep.advance_to(at)
+      for index in first..=sweep.column { due.push(Due { at, index }) }
+    }
+  }
+
+  due
+}
+
+fn expect_wobble_of_all_columns(outcome: Outcome, layout: Layout, profile: Profile) {
+  var rotor = Rotor(profile), steps = List<Step>()
+  while rotor.step() is some(step) { steps.push(step) }
+  due = columns_due(layout, profile)
+  expect outcome.columns_due == due.size
+  expect_wobble(outcome, due.map(column => {
+    steps[column.at / (ms / 4)].angle_at(column.at) - F64(column.index) / F64(layout.columns)
+  }))
+}
+
+test "late and missed columns are counted as they're seen, and their wobble is measured too" {
+  profile = Profile { ..steady(700), wander: [Wander { percent: 2.0, hz: 0.5 }] }
+
+  // The slowest link needs over two columns' time for a shift, so it never catches up to be late.
+  (serial_hz, are_some_late) = each((7000, false), (10_000, true), (14_000, true))
+  layout = kit(serial_hz: serial_hz)
+  (outcome, flashes) = observe(layout, profile)
+  expect_wobble_of_all_columns(outcome, layout, profile)
+
+  due = columns_due(layout, profile)
+  on_time = flashes.count(flash => due.has(Due { at: flash.start, index: flash.index }))
+  expect outcome.columns_on_time == on_time and outcome.columns_late == flashes.size - on_time
+  expect flashes.size < due.size and (on_time < flashes.size) == are_some_late
+}
+
+// At the top speed, there are more of these columns in a turn than there are ticks.
+fn finest_kit() -> Layout {
+  tuning = Tuning { max_rpm: 100_000, steady_turns: 1, steady_permille: 250, overdue_permille: 250 }
+  Layout { ..kit(tuning, 1_000_000_000), columns: 16_384 }
+}
+
+fn white_reel(layout: Layout) -> Reel {
+  var reel = Reel(layout.format(), layout.columns)
+  reel.add_picture((_, edit levels) => levels.fill(255))
+  reel
+}
+
+test "the wobble is measured at each of the columns that come due in one tick" {
+  (layout, profile) = (finest_kit(), steady(3, 99_000.0))
+  outcome = run(white_reel(layout), layout, profile, 100 * ms, _ => {})
+  expect outcome.columns_due > 2 * layout.columns
+  expect_wobble_of_all_columns(outcome, layout, profile)
 }
 
 // The rest of this file checks the rules on generated kits and motors.
@@ -237,4 +307,10 @@ test "whatever the motor and sensor do, each turn is lit just when the rules all
   }
 
   expect checked == flashes.size
+}
+
+test "whatever the motor, sensor and link do, the wobble is that of every column" (trial: Trial) {
+  (layout, profile) = (kit(trial.tuning(), trial.link.hz), trial.profile())
+  outcome = observe(layout, profile, (Int(trial.hold_ms) + 1) * ms).0
+  expect_wobble_of_all_columns(outcome, layout, profile)
 }
