@@ -10,6 +10,7 @@ import ./wobble { Wobble }
 
 // A time during which the lights don't change. The column is what the drivers' latches hold.
 pub data Span { start: Ticks, end: Ticks, start_angle: F64, end_angle: F64, column: [u8]? }
+  where start < end
 
 pub type State = showing(picture: Size) | overdue | unsteady
 
@@ -87,6 +88,7 @@ fn Rig.run_columns(edit self, step: Step, watch: fn(Span)) {
     while @sensor.next_pulse() == now { @deliver_pulse(now, angle) }
 
     end = min(min(step.end, @next_wake), min(@next_request, @sensor.next_pulse() else no_limit))
+    if end == now { continue }  // A turn's first column can be too short to last a tick.
     end_angle = step.angle_at(end)
     watch(Span {
       start: now,

@@ -187,6 +187,16 @@ test "the wobble is measured at each of the columns that come due in one tick" {
   expect_wobble_of_all_columns(outcome, layout, profile)
 }
 
+test "a turn whose first column is under half a tick long makes no empty span" {
+  layout = finest_kit()
+  profile = Profile { ..steady(4, 87_000.0), sensor: Flaws { jitter_us: 200 }, seed: 235 }
+  due = columns_due(layout, profile)
+  expect due.any(column => column.index == 1 and due.has(Due { at: column.at, index: 0 }))
+
+  outcome = run(white_reel(layout), layout, profile, 100 * ms, span => expect span.start < span.end)
+  expect_wobble_of_all_columns(outcome, layout, profile)
+}
+
 // The rest of this file checks the rules on generated kits and motors.
 
 type RunMs = Int where 0 <= it <= 600

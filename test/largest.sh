@@ -14,6 +14,16 @@ echo '{"speed": [{"at_ms": 0, "rpm": 99000}, {"at_ms": 40, "rpm": 99000}]}' > fa
 grep -q '201,326,592 bytes in all' report
 grep -q '66 turns, 66 pulses' report
 
+# With this jitter, some turns start with a column that's over within a tick of being lit.
+cat > fine.json <<'END'
+{"columns": 16384, "bits": 1, "serial_hz": 1000000000, "light_mm": 1,
+ "arms": [{"lights": 1, "first_mm": 9, "last_mm": 9}],
+ "controller": {"max_rpm": 100000, "steady_turns": 1, "steady_permille": 250, "overdue_permille": 250}}
+END
+echo '{"speed": [{"at_ms": 0, "rpm": 87000}, {"at_ms": 4, "rpm": 87000}],
+       "sensor": {"jitter_us": 200}, "seed": 235}' > shaky.json
+"$PROGRAM" spin fine.json shaky.json "$demo/planet.ppm" -o eye.png > report
+
 # After an hour, the picture is as steady as it was in the first seconds.
 sed 's/"at_ms": 6000/"at_ms": 3600000/' "$demo/motor.json" > hour.json
 "$PROGRAM" spin "$demo/layout.json" hour.json "$demo/clock.ppm" -o eye.png > report
