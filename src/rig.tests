@@ -113,12 +113,23 @@ test "the reported wobble is the one that's seen, and following the trend cuts i
 fn expect_wobble(outcome: Outcome, differences: [F64]) {
   expect outcome.wobble.samples == differences.size
   summary = outcome.wobble.summary() else return
-  errors = differences.map(difference => difference - difference.round())
+  first = differences[0] - differences[0].round()
+  errors = differences.map(difference => difference - (difference - first).round())
   mean = errors.sum() / F64(errors.size)
   rms = (errors.sum(error => (error - mean).powi(2)) / F64(errors.size)).sqrt()
   sorted = errors.sorted_by(error => error)
   expect (summary.offset - mean).abs() < 1e-9 and (summary.rms - rms).abs() < 1e-9
   expect (summary.peak_to_peak - (sorted[sorted.size - 1] - sorted[0])).abs() < 1e-9
+}
+
+test "a picture that stands still upside down has an offset, and no wobble" {
+  sensor = Flaws {
+    dropouts: [Dropout { from_ms: 0, to_ms: 400 }],
+    false_pulses_ms: List.filled_by(10, turn => 40 * turn),
+  }
+
+  summary = try observe(kit(), Profile { ..steady(400), sensor }).0.wobble.summary()
+  expect summary.offset.abs() > 0.4999 and summary.peak_to_peak < 0.0001
 }
 
 data Due { at: Int, index: Int }
