@@ -94,6 +94,16 @@ test "spin tells the story of the run, and how much the picture wobbled" with sc
   })
 }
 
+test "a rotor that's slower than its forecast turns the picture counterclockwise" with scenarios {
+  with_wand(() => {
+    (last_rpm, direction) = each(("1450", "counterclockwise"), ("1550", "clockwise"))
+    no_trend = layout_json.replace(`"bits"`, `"controller": {"trend_percent": 0}, "bits"`)
+    write_file("no_trend", no_trend)
+    write_file("ramp", motor_json.replace(`490, "rpm": 1500`, `490, "rpm": ` + last_rpm))
+    expect run_command("spin no_trend ramp red").stdout.ends_with(" {direction}\n")
+  })
+}
+
 test "a motor that's never steady gives a black view and no wobble" with scenarios {
   with_wand(() => {
     write_file("slow", motor_json.replace("1500", each("0", "599")))

@@ -6,3 +6,7 @@ demo=$(dirname "$0")/../demo
 "$PROGRAM" pack "$demo/layout.json" "$demo/clock.ppm" "$demo/planet.ppm" -o columns.bin > report
 grep -q '2 pictures of 360 columns, 96 bytes to a column' report
 test "$(wc -c < columns.bin)" -eq 69120
+
+# The README's example prints the report that the README shows.
+"$PROGRAM" spin "$demo/layout.json" "$demo/motor.json" "$demo/clock.ppm" "$demo/planet.ppm" > report
+sed -n '/^    packed /,/^    offset /s/^    //p' "$demo/../README.md" | diff - report

@@ -1,0 +1,65 @@
+import ./layout { Arm }
+import ./motor { SetPoint }
+import ./rig { Event }
+import ./wobble { Wobble }
+
+// The rim is 100 mm from the hub.
+fn kit() -> Layout {
+  arms: List<Arm> = [Arm { lights: 2, first_mm: 9.0, last_mm: 99.0 }]
+  Layout { columns: 1200, bits: 8, serial_hz: 700_000, light_mm: 2.0, arms }
+}
+
+fn described(outcome: Outcome) -> Text {
+  speed: List<SetPoint> = [SetPoint { at_ms: 0, rpm: 1.0 }, SetPoint { at_ms: 2500, rpm: 1.0 }]
+  describe_run(outcome, kit(), Profile { speed })
+}
+
+fn wobble_of(errors: [F64]) -> Wobble {
+  var wobble = Wobble()
+  for error in errors { wobble.add(error, 0.0) }
+  wobble
+}
+
+test "each figure of a run is in its own place, and a late column isn't a missed one" {
+  outcome = Outcome {
+    events: [
+      Event { at: 8_000_000, state: :showing(2) },
+      Event { at: 16_016_000, state: :overdue },
+      Event { at: 24_000_000, state: :unsteady },
+    ],
+    turns: 61,
+    pulses: 59,
+    columns_due: 9000,
+    columns_on_time: 5000,
+    columns_late: 1200,
+    wobble: wobble_of([0.01, 0.07]),
+  }
+
+  expect described(outcome) == """
+    run      2.500s, 61 turns, 59 pulses
+             0.000s  dark: waiting for a steady speed
+             0.500s  picture 3
+             1.001s  dark: a pulse is overdue
+             1.500s  dark: waiting for a steady speed
+    columns  5,000 on time, 1,200 late, 2,800 missed
+    wobble   10.800 degrees (18.85 mm at the rim) rms
+             21.600 degrees (37.70 mm at the rim) peak to peak
+    offset   14.400 degrees (25.13 mm at the rim) clockwise
+
+    """
+}
+
+test "an arm that's short of its place has a counterclockwise offset" {
+  expect described(Outcome { wobble: wobble_of([-0.25]) })
+    .ends_with("offset   90.000 degrees (157.08 mm at the rim) counterclockwise\n")
+}
+
+test "the link's top speed is rounded down, from a shift that's rounded up" {
+  // 48 bits take 1,097.1 ticks, so 1,098, and 1,200 of those fit in a turn at 728.6 rpm.
+  layout = kit()
+  var reel = Reel(layout.format(), layout.columns)
+  reel.add_picture((_, edit _levels) => {})
+  expect describe_reel(reel, layout)
+    == "packed   1 picture of 1,200 columns, 6 bytes to a column, 7,200 bytes in all\n"
+      + "link     68.6 us to shift a column, which keeps up to 728 rpm\n"
+}
