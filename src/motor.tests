@@ -29,6 +29,43 @@ test "wander moves the speed by its share each way" {
   expect ((try speeds.max_by(speed => speed)) - 1.05).abs() < 1e-5
 }
 
+// Returns the height, in percent of 960 rpm, of the wave in the speed that has this frequency.
+fn percent_at(hz: F64, steps: [Step]) -> F64 {
+  var sine = 0.0, cosine = 0.0
+  for step in steps {
+    radians = tau * hz * F64(step.start) / 16e6
+    sine += step.turns_per_tick * 1e6 * radians.sin()
+    cosine += step.turns_per_tick * 1e6 * radians.cos()
+  }
+
+  200.0 * (sine * sine + cosine * cosine).sqrt() / F64(steps.size)
+}
+
+type Share = Int where 0 <= it <= 12
+
+test "every wave is in the speed at its own height, and nothing else is" (
+  percents: [Share; 4],
+  seed: Int,
+) {
+  waves = List.filled_by(4, i => Wander { percent: F64(percents[i]), hz: F64(10 + 20 * i) })
+  steps = steps_of(Profile { ..profile_of([(0, 960.0), (100, 960.0)], waves), seed })
+  for hz in 10..=140 by 10 {
+    wanted = waves.first_where(wave => wave.hz == F64(hz))?.percent else 0.0
+    expect (percent_at(F64(hz), steps) - wanted).abs() < 1e-6
+  }
+}
+
+test "wander is a share of the speed at the time, and the seed chooses where a wave starts" {
+  points: List<(Int, F64)> = [(0, 0.0), (100, 3000.0)]
+  profile = profile_of(points, [Wander { percent: 5.0, hz: 10.0 }])
+  (plain, wandering) = (steps_of(profile_of(points)), steps_of(profile))
+  ratios = List.filled_by(plain.size, i => wandering[i].turns_per_tick / plain[i].turns_per_tick)
+  expect ratios.all(ratio => 0.95 <= ratio <= 1.05) and ratios.any(ratio => ratio > 1.0499)
+
+  expect steps_of(profile) == wandering
+  expect steps_of(Profile { ..profile, seed: 1 }) != wandering
+}
+
 test "the fastest rotor skips no index" {
   wander = Wander { percent: 50.0, hz: 500.0 }
   steps = steps_of(profile_of([(0, 100_000.0), (60, 100_000.0)], [wander]))
