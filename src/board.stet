@@ -9,8 +9,9 @@ import ./timer { Ticks }
 pub type Board { pub controller: Controller, pub readonly chain: Chain }
 
 pub fn Board.new(take reel: Reel, tuning: Tuning, serial_hz: SerialHz) -> Board {
-  chain = Chain(reel.format.column_size(), serial_hz)
-  Board { controller: Controller(reel, tuning), chain }
+  var chain = Chain(reel.format.column_size(), serial_hz)
+  controller = with Drivers = edit chain { Controller(reel, tuning) }
+  Board { controller, chain }
 }
 
 // Returns when the alarm or the serial link will next interrupt, if that's before `limit`.

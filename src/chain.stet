@@ -15,11 +15,11 @@ pub type Chain {
   busy_until: Int = 0,
   registers: List<u8>,  // what the shift registers will hold at `busy_until`
   latches: List<u8>,
-  is_enabled: Bool = false,
+  is_enabled: Bool = true,
 }
 
 pub fn Chain.new(column_size: Size, serial_hz: SerialHz) -> Chain {
-  // Real drivers power up holding junk, and this shows if it's ever lit.
+  // Real drivers power up holding junk, and may have their outputs on.
   junk = List.filled(column_size, u8(0xa5))
   Chain { shift_ticks: shift_ticks(column_size, serial_hz), registers: junk, latches: junk }
 }

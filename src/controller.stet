@@ -1,5 +1,5 @@
-// The wand's firmware. The board calls `on_pulse` when the index sensor fires, and `on_wake` when
-// the alarm goes off or a shift ends. A spare call of `on_wake` does no harm.
+// The wand's firmware. The board calls `new` at power-up, `on_pulse` when the index sensor fires,
+// and `on_wake` when the alarm goes off or a shift ends. A spare call of `on_wake` does no harm.
 import ./drivers { Drivers, Feeder }
 import ./packing { ColumnId, Reel }
 import ./predictor { Predictor, Tuning }
@@ -28,6 +28,11 @@ pub type Controller {
 
 pub fn Controller.new(take reel: Reel, tuning: Tuning) -> Controller {
   require reel.pictures >= 1
+
+  // The lights are dark from the start, however the drivers powered up.
+  claim Drivers.blank called and Drivers.show never called
+  claim result.mode is :unsteady and result.next_picture == 0 and result.feeder.reel == reel
+  claim result.predictor.tuning == tuning and result.predictor.pulses.is_empty()
 
   Controller { feeder: Feeder(reel), predictor: Predictor(tuning) }
 }

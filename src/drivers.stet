@@ -24,7 +24,14 @@ pub type Feeder {
   pub readonly lit: ColumnId? = none,
 }
 
-pub fn Feeder.new(take reel: Reel) -> Feeder { Feeder { reel } }
+// The drivers may power up with their outputs on, so this turns them off.
+pub fn Feeder.new(take reel: Reel) -> Feeder {
+  claim Drivers.blank called and Drivers.show never called
+  claim result.reel == reel and result.loaded is none and result.lit is none
+
+  Drivers.blank()
+  Feeder { reel }
+}
 
 // Starts shifting a column in, unless that's been done already.
 pub fn Feeder.load(edit self, id: ColumnId) {

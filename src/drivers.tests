@@ -15,6 +15,12 @@ fn column(index: Size) -> ColumnId { ColumnId { picture: 0, index } }
 // At 5 MHz, a column's 24 bits take 76.8 ticks.
 with Drivers = Chain(3, 5_000_000)
 
+test "the chain powers up lit, and the feeder puts it out" {
+  expect Drivers.lit_column() is not none
+  _ = numbered_feeder()
+  expect Drivers.lit_column() is none
+}
+
 test "a column stays dark until its last bit is in" {
   var feeder = numbered_feeder()
   feeder.load(column(1))
