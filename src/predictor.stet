@@ -62,6 +62,30 @@ pub type Predictor {
       and is_in_range(@tuning, period)
   }
 
+  // Nothing is forgotten, and the count only ever started again for a reason.
+  claim if @last_pulse is none { @pulses.size == 0 }
+  claim if @last_period is none and @pulses.size >= 2 {
+    not is_in_range(@tuning, turn_before(@pulses, @pulses.size - 1))
+  }
+
+  claim if @forecast is none and @pulses.size >= @steady_turns + 3 {
+    not is_good_pulse(@tuning, @pulses, @pulses.size - @steady_turns - 1)
+  }
+
+  // The forecast is the one that the last two turns give.
+  claim if @forecast is some(forecast) {
+    is_forecast(
+      forecast,
+      @tuning,
+      turn_before(@pulses, @pulses.size - 2),
+      turn_before(@pulses, @pulses.size - 1),
+    )
+  }
+
+spec fn turn_before(pulses: [Int], i: Int) -> Int {
+  if 1 <= i < pulses.size { pulses[i] - pulses[i - 1] } else { 0 }
+}
+
 spec fn is_in_range(tuning: Tuning, period: Int) -> Bool {
   period * tuning.min_rpm <= ticks_per_minute and period * tuning.max_rpm >= ticks_per_minute
 }
@@ -73,6 +97,56 @@ spec fn is_steady(tuning: Tuning, earlier: Int, later: Int) -> Bool {
     and 1000 * later <= earlier * (1000 + tuning.steady_permille)
 }
 
+spec fn expected_turn(tuning: Tuning, earlier: Int, later: Int) -> Int {
+  later + (later - earlier) * tuning.trend_percent / 100
+}
+
+spec fn is_overdue(tuning: Tuning, expected: Int, waited: Int) -> Bool {
+  1000 * waited > expected * (1000 + tuning.overdue_permille)
+}
+
+spec fn is_forecast(forecast: Forecast, tuning: Tuning, earlier: Int, later: Int) -> Bool {
+  forecast.period == expected_turn(tuning, earlier, later)
+    and forecast.trend == forecast.period - later
+    and is_overdue(tuning, forecast.period, forecast.overdue_at - forecast.start)
+    and not is_overdue(tuning, forecast.period, forecast.overdue_at - forecast.start - 1)
+}
+
+// Whether a pulse ends a steady turn, and comes in time by the two turns before that one.
+spec fn is_good_pulse(tuning: Tuning, pulses: [Int], i: Int) -> Bool {
+  expected = expected_turn(tuning, turn_before(pulses, i - 2), turn_before(pulses, i - 1))
+  is_steady(tuning, turn_before(pulses, i - 1), turn_before(pulses, i))
+    and (i < 3 or not is_overdue(tuning, expected, turn_before(pulses, i)))
+}
+
+// Enough good pulses bring a forecast, whatever came before them.
+pub proof fn good_pulses_bring_a_forecast(predictor: Predictor) {
+  spec (tuning, pulses) = (predictor.tuning, predictor.pulses)
+
+  require pulses.size >= tuning.steady_turns + 2
+  require every i in pulses.size - tuning.steady_turns..pulses.size {
+    is_good_pulse(tuning, pulses, i)
+  }
+
+  claim predictor.forecast is not none
+}
+
+// However it's tuned, a motor that has settled at a speed in the range isn't left in the dark, and
+// its next pulse is expected just when it will come. From power-up it takes one turn less.
+pub proof fn an_even_motor_is_forecast(predictor: Predictor, period: Int) {
+  spec (tuning, pulses) = (predictor.tuning, predictor.pulses)
+
+  require is_in_range(tuning, period) and pulses.size >= tuning.steady_turns + 2
+  require every i in max(1, pulses.size - tuning.steady_turns - 2)..pulses.size {
+    turn_before(pulses, i) == period
+  }
+
+  claim predictor.forecast is some(forecast)
+    and forecast.period == period
+    and forecast.trend == 0
+    and forecast.overdue_at > forecast.start + period
+}
+
 pub fn Predictor.new(tuning: Tuning) -> Predictor { Predictor { tuning } }
 
 pub fn Predictor.on_pulse(edit self, now: Ticks) {
@@ -80,6 +154,14 @@ pub fn Predictor.on_pulse(edit self, now: Ticks) {
 
   // A pulse that was overdue never brings a forecast.
   claim if old @forecast is some(expected) and now >= expected.overdue_at { @forecast is none }
+
+  // A steady turn counts unless its pulse was overdue, and any other starts the count again.
+  claim {
+    last = @pulses.size - 1
+    counts = is_steady(@tuning, turn_before(@pulses, last - 1), turn_before(@pulses, last))
+      and not (old @forecast is some(expected) and now >= expected.overdue_at)
+    @steady_turns == if counts { min(old @steady_turns + 1, @tuning.steady_turns) } else { 0 }
+  }
 
   // However it's tuned, the next pulse is overdue before the last turn could have been made twice.
   claim if @forecast is some(forecast) {
