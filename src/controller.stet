@@ -3,7 +3,7 @@
 import ./drivers { Drivers, Feeder }
 import ./packing { ColumnId, Reel }
 import ./predictor { Predictor, Tuning }
-import ./sweep { Sweep }
+import ./sweep { Sweep, is_too_early, is_too_late }
 import ./timer { Ticks }
 
 pub type Mode = unsteady | overdue | painting(Turn)
@@ -20,7 +20,10 @@ pub type Controller {
 }
   // A turn is only painted from a forecast, which takes a steady speed.
   claim if @mode is :painting(turn) {
-    @predictor.forecast is some(forecast) and turn.overdue_at == forecast.overdue_at
+    @predictor.forecast is some(forecast)
+      and turn.overdue_at == forecast.overdue_at
+      and turn.sweep.forecast == forecast
+      and turn.sweep.columns == @feeder.reel.columns
   }
 
   // Whatever is lit is the column that's due, of this turn's picture.
@@ -51,6 +54,13 @@ pub fn Controller.request(edit self, picture: Size) uses nothing {
 pub fn Controller.alarm(self) -> Int? {
   // The controller never sleeps past the moment at which the pulse is overdue.
   claim if @mode is :painting(turn) { result is some(at) and at <= turn.overdue_at }
+
+  // It wakes for that, or else when the forecast has the next column start, and never after that.
+  claim if @mode is :painting(turn) and result is some(at) {
+    (forecast, columns, next) = (turn.sweep.forecast, turn.sweep.columns, turn.sweep.column + 1)
+    (at == turn.overdue_at or (next < columns and not is_too_early(forecast, columns, next, at)))
+      and (next == columns or not is_too_late(forecast, columns, next, at))
+  }
 
   :painting(turn) = @mode else return none
   if turn.sweep.column_end() is some(end) { min(end, turn.overdue_at) } else { turn.overdue_at }
@@ -97,6 +107,17 @@ pub fn Controller.on_wake(edit self, now: Ticks) {
   // The turn goes on until its pulse is overdue, and no longer.
   claim if old @mode is :painting(turn) { (@mode is :painting(_)) == (now < turn.overdue_at) }
   claim if @mode is not :painting(_) { Drivers.blank called and Drivers.show never called }
+
+  // It moves to a column only once that column's time has come, and stays only until the next
+  // one's.
+  claim if @mode is :painting(turn) and old @mode is :painting(earlier) {
+    (forecast, columns, column) = (turn.sweep.forecast, turn.sweep.columns, turn.sweep.column)
+    column >= earlier.sweep.column
+      and (column == earlier.sweep.column or not is_too_early(forecast, columns, column, now))
+      and (column + 1 == columns or not is_too_late(forecast, columns, column + 1, now + 1))
+  }
+
+  claim if @alarm() is some(at) and @mode is :painting(_) { at > now }
 
   if edit @mode is :painting(turn) {
     if now < turn.overdue_at { turn.sweep.advance_to(now) } else { @mode = :overdue }
