@@ -56,7 +56,7 @@ test "a picture that's asked for in mid-turn waits for the next pulse" {
   var board = after_pulses(6)
   asked_at = each(0..4) * column + each(0, shift - 1, shift, column - 1)
   board.wait(asked_at)
-  board.controller.request(1)
+  board.request(1)
   board.wait(turn - asked_at)
   expect board.seen() == (0, 3)
 

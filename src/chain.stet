@@ -1,5 +1,5 @@
 // A simulated chain of light drivers, on a serial link that takes time to shift a column.
-import ./drivers { Drivers }
+import ./drivers { Drivers, Feeder }
 import ./timer { Ticks, ticks_per_second }
 
 pub type SerialHz = Int where 1 <= it <= 1_000_000_000
@@ -12,10 +12,23 @@ pub fn shift_ticks(column_size: Size, serial_hz: SerialHz) -> Int {
 pub type Chain {
   pub now: Ticks = 0,
   shift_ticks: Int,
-  busy_until: Int = 0,
+  pub readonly busy_until: Int = 0,
   registers: List<u8>,  // what the shift registers will hold at `busy_until`
   latches: List<u8>,
   is_enabled: Bool = true,
+}
+
+// Whether the chain holds just what the feeder believes that it does.
+pub spec fn Chain.agrees_with(self, feeder: Feeder) -> Bool {
+  size = feeder.reel.format.column_size()
+  @registers.size == size
+    and @latches.size == size
+    and 0 <= @shift_ticks <= 1 << 60
+    and (if feeder.loaded is some(id) {
+      feeder.reel.has(id) and @registers == feeder.reel.column(id)
+    })
+    and @is_enabled == (feeder.lit is not none)
+    and (if feeder.lit is some(id) { feeder.reel.has(id) and @latches == feeder.reel.column(id) })
 }
 
 pub fn Chain.new(column_size: Size, serial_hz: SerialHz) -> Chain {

@@ -26,8 +26,22 @@ pub type Controller {
       and turn.sweep.columns == @feeder.reel.columns
   }
 
+  // Only the reel's own pictures are asked for.
+  claim @next_picture < @feeder.reel.pictures
+  claim if @mode is :painting(turn) { turn.picture < @feeder.reel.pictures }
+
   // Whatever is lit is the column that's due, of this turn's picture.
   claim if @feeder.lit is some(lit) { @mode is :painting(turn) and lit == turn.due() }
+
+// Whether the link has been given the column that will be needed soonest.
+spec fn Controller.is_loading_ahead(self) -> Bool {
+  loaded = @feeder.loaded else return false
+  next_turn = ColumnId { picture: @next_picture, index: 0 }
+  :painting(turn) = @mode else return loaded == next_turn
+  if @feeder.lit is none and loaded == turn.due() { return true }
+  if turn.sweep.column + 1 == @feeder.reel.columns { return loaded == next_turn }
+  loaded.picture == turn.picture and loaded.index == turn.sweep.column + 1
+}
 
 pub fn Controller.new(take reel: Reel, tuning: Tuning) -> Controller {
   require reel.pictures >= 1
@@ -78,6 +92,8 @@ pub fn Controller.on_pulse(edit self, now: Ticks) {
   }
 
   claim if @mode is not :painting(_) { Drivers.blank called and Drivers.show never called }
+  claim @is_loading_ahead() and @next_picture == old @next_picture
+  claim @feeder.reel == old @feeder.reel
 
   @predictor.on_pulse(now)
   @mode = match @predictor.forecast {
@@ -117,7 +133,9 @@ pub fn Controller.on_wake(edit self, now: Ticks) {
       and (column + 1 == columns or not is_too_late(forecast, columns, column + 1, now + 1))
   }
 
-  claim if @alarm() is some(at) and @mode is :painting(_) { at > now }
+  claim if @alarm() is some(at) { at > now }
+  claim @is_loading_ahead() and @next_picture == old @next_picture
+  claim @feeder.reel == old @feeder.reel
 
   if edit @mode is :painting(turn) {
     if now < turn.overdue_at { turn.sweep.advance_to(now) } else { @mode = :overdue }

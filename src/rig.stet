@@ -109,7 +109,7 @@ fn Rig.request_next_picture(edit self) {
     0
   }
 
-  @board.controller.request(@requested)
+  @board.request(@requested)
   @next_wake = @next_request
   @next_request += @hold
 }
