@@ -22,6 +22,20 @@ test "the angle is the area under the speed, and the run ends at the last point"
   expect (last.start_angle - (0.5 + 2.0 + 2.0 + 1.0)).abs() < 1e-9
 }
 
+test "on a ramp, the angle at each step is that of an even acceleration" {
+  // It gains 100 turns a second in each second.
+  for step in steps_of(profile_of([(0, 0.0), (200, 1200.0)])) {
+    seconds = F64(step.start) / 16e6
+    expect (step.start_angle - (0.5 + 50.0 * seconds * seconds)).abs() < 1e-9
+  }
+}
+
+test "an index that's reached just between two steps is passed once" {
+  step = Step { start: 0, end: 4096, start_angle: 0.75, turns_per_tick: 1.0 / 16_384.0 }
+  expect step.index_time() == 4096
+  expect Step { ..step, start: 4096, end: 8192, start_angle: 1.0 }.index_time() is none
+}
+
 test "wander moves the speed by its share each way" {
   profile = profile_of([(0, 960.0), (100, 960.0)], [Wander { percent: 5.0, hz: 10.0 }])
   speeds = steps_of(profile).map(step => step.turns_per_tick * 1e6)
