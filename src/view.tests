@@ -59,6 +59,47 @@ test "a light on the hub is a dot" {
   expect pixel(drawn(layout_of([hub]), arcs), 32, 32) == [255, 0, 0]
 }
 
+type Sixtyfourths = Int where 0 <= it < 64
+
+// The plain version walks along each arc, in sixty-fourths of a turn.
+test "each sector gets the share of it that an arc crosses" (
+  paths: List<(Sixtyfourths, Sixtyfourths)>,
+) {
+  var arcs = List<Arc>(), expected = List.filled(8, 0.0)
+  for (start, length) in paths {
+    from = 5.0 + F64(start) / 64.0
+    arcs.push(Arc { from, to: from + F64(length) / 64.0, column: none })
+    for at in start..start + length { expected[at % 64 / 8] += 3.0 / 8.0 }
+  }
+
+  expect sum_along(arcs, tip, 8, _ => 3.0) == expected
+}
+
+test "each light is a round ring, as wide as the light and centered on the hub" {
+  // The lights are red, green and blue. The rim is 16 mm out, so a millimeter is two pixels.
+  arm = Arm { lights: 3, first_mm: 3.0, last_mm: 15.0 }
+  colors: [u8] = [255, 0, 0, 0, 255, 0, 0, 0, 255]
+  arcs = [0.0, 0.5].map(from => Arc { from, to: from + 0.5, column: colors })
+  image = drawn(Layout { ..layout_of([arm]), light_mm: 2.0 }, arcs)
+  for y in 0..64 {
+    for x in 0..64 {
+      distance = ((F64(x) - 31.5).powi(2) + (F64(y) - 31.5).powi(2)).sqrt()
+      for channel, level in pixel(image, x, y) {
+        // A ring is 4 pixels wide, and fades over the one pixel that's centered on its edge.
+        cover = (2.5 - (distance - F64(6 + 12 * channel)).abs()).clamp(0.0, 1.0)
+        expect (Int(level) - Int(to_srgb(F32(cover)))).abs() <= 1
+      }
+    }
+  }
+}
+
+test "a flash is smeared over its light's width, and keeps its light" {
+  var ring = List.filled(16, 0.0)
+  ring[15] = 5.0
+  expect blur(ring, 0.25) == List.filled_by(16, i => if i <= 1 or i >= 13 { 1.0 } else { 0.0 })
+  expect blur(ring, 1.0).count(amount => amount == 5.0 / 15.0) == 15
+}
+
 test "views go four to a row" {
   var sheet = new_sheet(6, 64)
   draw(edit sheet, 5, 64, layout_of([tip]), [Arc { from: 0.0, to: 0.25, column: red }])
