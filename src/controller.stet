@@ -33,6 +33,13 @@ pub type Controller {
   // Whatever is lit is the column that's due, of this turn's picture.
   claim if @feeder.lit is some(lit) { @mode is :painting(turn) and lit == turn.due() }
 
+  // Only a pulse starts a turn or changes its picture, whatever methods are added.
+  claim every method except [on_pulse] {
+    if @mode is :painting(turn) {
+      old @mode is :painting(earlier) and turn.picture == earlier.picture
+    }
+  }
+
 // Whether the link has been given the column that will be needed soonest.
 spec fn Controller.is_loading_ahead(self) -> Bool {
   loaded = @feeder.loaded else return false
