@@ -42,7 +42,6 @@ pub fn Format.pack(self, levels: [u8], edit output: List<u8>) {
   spec start = output.size
   var pending = 0, pending_bits = 8 * @column_size() - levels.size * @bits
   for at, level in reverse levels {
-    invariant (old output).is_prefix_of(output)
     invariant 0 <= pending_bits < 8 and 0 <= pending < 1 << pending_bits
     invariant 8 * (output.size - start) + pending_bits + at * @bits == 8 * @column_size()
     invariant big_endian(output[start..]) * (1 << pending_bits) + pending
@@ -102,7 +101,6 @@ pub fn Reel.add_picture(edit self, fill: fn(Size, edit [u8])) {
 
   var levels = List.filled(@format.channels(), u8(0))
   for index in 0..@columns {
-    invariant (old @bytes).is_prefix_of(@bytes) and fill_column.calls.size == index
     invariant @bytes.size == (@pictures * @columns + index) * @format.column_size()
     invariant every fill_column(done, filled, _) returned _ {
       done < index

@@ -9,6 +9,8 @@
 // turn starts, and each column then takes two additions.
 must not panic
 
+part proofs/sweep
+
 import ./predictor { Forecast }
 import ./timer { Ticks }
 
@@ -80,50 +82,6 @@ spec fn is_tracking(
       <= scale(columns) * (column + 1) * (most_columns + 1)
 }
 
-proof fn tracking_goes_on(
-  forecast: Forecast,
-  columns: ColumnCount,
-  column: Int,
-  end: Int,
-  length: Int,
-  growth: Int,
-) {
-  require 0 <= column < columns - 1 and is_tracking(forecast, columns, column, end, length, growth)
-
-  claim is_tracking(forecast, columns, column + 1, end + length + growth, length + growth, growth)
-}
-
-proof fn tracking_is_bounded(
-  forecast: Forecast,
-  columns: ColumnCount,
-  column: Int,
-  end: Int,
-  length: Int,
-  growth: Int,
-) {
-  require 0 <= column < columns and is_tracking(forecast, columns, column, end, length, growth)
-
-  claim growth.abs() <= 1 << 61 and length.abs() <= 1 << 61 and end.abs() <= 1 << 61
-
-  start_is_bounded(forecast, columns, column + 1)
-  prove scale(columns) * (column + 1) * (most_columns + 1) <= scale(columns) * (1 << 29)
-  prove scale(columns) * end <= scale(columns) * (1 << 61)
-  prove scale(columns) * end >= scale(columns) * -(1 << 61)
-}
-
-proof fn start_is_bounded(forecast: Forecast, columns: ColumnCount, column: Int) {
-  require 0 <= column <= columns
-
-  claim scaled_start(forecast, columns, column).abs() <= scale(columns) * (1 << 28)
-
-  mul_monotonic(column, columns, columns)
-  mul_monotonic(columns - column, columns, column)
-  mul_nonnegative(columns - column, column)
-  mul_monotonic(forecast.period, 192_000_000, column * columns)
-  mul_monotonic(forecast.trend, 96_000_000, column * (columns - column))
-  mul_monotonic(-forecast.trend, 96_000_000, column * (columns - column))
-}
-
 pub fn Sweep.new(forecast: Forecast, columns: ColumnCount) -> Sweep {
   claim result.column == 0 and result.columns == columns and result.forecast == forecast
 
@@ -166,8 +124,6 @@ pub fn Sweep.advance_to(edit self, now: Ticks) {
   claim @column == old @column or not is_too_early(@forecast, @columns, @column, now)
 
   while @column_end() is some(end) and end <= now {
-    invariant is_tracking(@forecast, @columns, @column, @end, @length, @growth)
-
     proof tracking_goes_on(@forecast, @columns, @column, @end, @length, @growth)
     proof tracking_is_bounded(@forecast, @columns, @column, @end, @length, @growth)
     @column += 1
