@@ -9,16 +9,16 @@
 ## Rules that must always hold
 1. I never see a half-shifted column.
 2. No turn mixes two pictures: a picture changes only at the start of a turn.
-3. The lights stay dark until the speed is steady.
+3. The lights stay dark from power-up until the speed is steady.
 4. The lights go dark when an expected pulse is overdue, so a stalled wand never stays lit.
 5. The picture stands still and the right way up while the motor wanders, and the wobble that's reported is the real one.
 6. The per-column loop never divides.
 
 ## Other rules
-- A column is lit only in its own time. If it isn't fully shifted by its start, the lights are dark until it is, and if its time runs out first it's missed.
+- A column is lit only in its own time. If it isn't fully shifted by its start, the lights are dark until it is, and if its time runs out first it's missed. A link that takes two columns' time or more for each shift misses almost all of them.
 - An early pulse cuts off the turn's last columns, and they aren't counted as missed. While a pulse is late but not overdue, the last column stays lit.
 - The controller knows only the pulses. A sensor that evenly lost every second pulse would look like half the speed, and only `min_rpm` guards against that.
-- Wobble is measured at every column that comes due, even one that's late or missed, so it judges the forecast and not the link.
+- Wobble is measured at every column that comes due, even one that's late or missed, so it judges the forecast and not the link. Whole turns don't count: each error is taken the short way around from the first column's.
 - Pictures are asked for from time 0, whether or not the lights are on, so the first to be seen may not be the first that was named.
 - The rotor starts half a turn from the sensor. The same files and options always give the same results.
 - In the view, a point is as bright as the average of the passes over it. Rings near the hub are no brighter than the rest, as if the lights' currents were trimmed, and lights that overlap are averaged.

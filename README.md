@@ -66,13 +66,33 @@ The firmware is src/controller.stet and what it imports. Its timer runs at 16 MH
 
 ## What's proved
 These are proved of the firmware, for any pulses and any answers from the drivers.
+- Its first act at power-up is to put the lights out.
 - A column is latched only after the drivers say that it's fully shifted, and only if it's the column that's due.
 - Whatever is lit belongs to the turn's picture, and only a pulse can change that picture.
-- Nothing is lit unless the last `steady_turns` turns were all in range, and each was close to the one before.
-- While it paints, the controller's alarm is never set later than the moment when the pulse is overdue, and a wake from then on puts the lights out. That moment is less than twice the last turn's length after the last pulse.
+- Nothing is lit unless the last `steady_turns` turns were all in range, and each was close to the one before. If they were, and none of their pulses was later than the two turns before it allow, a turn is painted. So a motor that settles at a speed in the range is always painted, however the controller is tuned.
+- The forecast turn is the last one plus `trend_percent` of its change. Its pulse is overdue from the first tick that's more than `overdue_permille` later, which is less than twice the last turn's length after the last pulse.
+- While it paints, the controller's alarm is never set later than that moment, and a wake from then on puts the lights out.
+- Columns come due in order, each within 9/16 of a timer tick (35 ns) of where the forecast puts it. src/sweep.stet gives that curve.
+- After each interrupt, the link has been given the next column, unless the one that's due is still on its way.
+- The bytes that are sent for a column are the levels that were packed for that column of that picture, in the format of src/packing.stet. Adding a picture changes no earlier one.
+
+These are proved of the firmware on the simulated drivers, which power up lit and full of junk.
+- The lights are dark, or show exactly the bytes of the column that's due.
+- Nothing is latched during a shift, and an interrupt never leaves the due column dark if it's fully shifted.
+- No interrupt crashes or hangs.
+
+### Where the proofs stop
+- They assume that the board calls the firmware at each pulse, at its alarm and at the end of each shift. That the simulation does so is only tested.
+- They start when the firmware does. A real board has to hold the drivers' outputs off until then, as with a pull-up on their enable pin.
+- They take src/chain.stet as a true model of the drivers, and the pulses as all that's known of the rotor. They don't say how near a forecast is to the real rotor, or that a link is quick enough.
+- They start from the levels that src/polar.stet chooses, and end at the latches.
+
+## What's checked as it runs
+The program stops if a level is too large for its bits, if there's no picture, or if a picture that doesn't exist is asked for. Only a bug could cause these.
 
 ## What's only tested
-- That the lights do come on once the speed is steady, and exactly when a pulse is overdue. Generated motors and sensor faults are compared with a plain version of the rules.
-- That columns land in the right places. Their times are compared with a version that divides, their bits with a shift register, and the eye's view with the demo's pictures.
-- That the per-column loop has no division. A script follows its machine code.
-- The simulated hardware, the wobble figures and the file formats. The simulated drivers also check on every latch that no shift is under way.
+- That the whole simulation keeps the rules. On generated motors, sensor faults and links, the lights are watched from outside and compared with a plain version of the rules.
+- That the picture stands still and the right way up. Generated pictures and arms are compared with a plain conversion, the packed bits with a shift register, and the eye's view with the demo's pictures.
+- That the wobble is the real one. It's compared with the rotor's angle at every column that comes due, whether on time, late or missed.
+- That the per-column loop has no division. A script follows its machine code, and is skipped on a machine without x86-64 and binutils.
+- The simulated rotor and sensor, the drawing of the view, the report and the file formats.
