@@ -68,6 +68,28 @@ test "a perfect motor shows every column, and the pictures in rotation" {
   expect rms_degrees(kit(), steady(299)) < 0.001
 }
 
+// Expects the lights to come on at the first pulse that they may, and to stay on.
+fn expect_always_painted(rpm: F64, tuning: Tuning) {
+  run_ms = (20.0 * 60_000.0 / rpm).to_int() else panic("the motor turns")
+  profile = steady(run_ms, rpm)
+  outcome = observe(kit(tuning, 100_000_000), profile, hold: profile.end()).0
+  first_turn_at = pulses_of(profile)[tuning.steady_turns + 1]
+  expect outcome.events == [Event { at: first_turn_at, state: :showing(0) }]
+}
+
+test "a perfect motor is painted at either end of the range, and with no tolerance" {
+  (rpm, tuning) = each(
+    (1400.0, Tuning { max_rpm: 1400 }),
+    (1400.0, Tuning { min_rpm: 1400 }),
+    (600.0, Tuning {}),
+    (6000.0, Tuning {}),
+    (1400.0, Tuning { steady_permille: 0 }),
+    (1400.0, Tuning { overdue_permille: 0 }),
+  )
+
+  expect_always_painted(rpm, tuning)
+}
+
 test "a rotor that jams goes dark when its pulse is 2% late, and stays dark" {
   var profile = steady(310)
   profile.speed = [
