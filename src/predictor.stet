@@ -131,8 +131,22 @@ pub proof fn good_pulses_bring_a_forecast(predictor: Predictor) {
   claim predictor.forecast is not none
 }
 
-// However it's tuned, a motor that has settled at a speed in the range isn't left in the dark, and
-// its next pulse is expected just when it will come. From power-up it takes one turn less.
+// However it's tuned, a motor that has settled at a speed in the range isn't left in the dark. It
+// makes `turns` turns in `ticks` ticks, and the timer may measure each a tick too long or short.
+// From power-up it takes one turn less.
+pub proof fn a_settled_motor_is_forecast(predictor: Predictor, turns: Int, ticks: Int) {
+  spec (tuning, pulses) = (predictor.tuning, predictor.pulses)
+
+  require turns >= 1 and pulses.size >= tuning.steady_turns + 2
+  require tuning.min_rpm * ticks <= turns * ticks_per_minute <= tuning.max_rpm * ticks
+  require every i in max(1, pulses.size - tuning.steady_turns - 2)..pulses.size {
+    (turn_before(pulses, i) * turns - ticks).abs() <= turns
+  }
+
+  claim predictor.forecast is not none
+}
+
+// If its turns all measure the same, its next pulse is expected just when it will come.
 pub proof fn an_even_motor_is_forecast(predictor: Predictor, period: Int) {
   spec (tuning, pulses) = (predictor.tuning, predictor.pulses)
 

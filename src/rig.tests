@@ -1,7 +1,7 @@
 // These tests watch the lights from outside, and never ask the controller what it's doing.
 import ./layout { Arm }
 import ./motor { SetPoint, Wander }
-import ./predictor { Percent, Permille, Predictor, Tuning }
+import ./predictor { Percent, Permille, Predictor, Rpm, Tuning }
 import ./sensor { Dropout, Flaws }
 import ./sweep { Sweep }
 
@@ -356,4 +356,28 @@ test "whatever the motor, sensor and link do, the wobble is that of every column
   (layout, profile) = (kit(trial.tuning(), trial.link.hz), trial.profile())
   outcome = observe(layout, profile, (Int(trial.hold_ms) + 1) * ms).0
   expect_wobble_of_all_columns(outcome, layout, profile)
+}
+
+type RpmTenths = Int where 0 <= it <= 9
+
+data SettledTrial {
+  whole_rpm: Rpm,
+  tenths: RpmTenths,
+  steady_turns: FewTurns,
+  steady_permille: Permille,
+  overdue_permille: Permille,
+  trend_percent: Percent,
+}
+
+test "however it's tuned, a perfect motor is painted in the narrowest range" (trial: SettledTrial) {
+  max_rpm = min(trial.whole_rpm + trial.tenths.sign(), 100_000)
+  rpm = min(F64(trial.whole_rpm) + F64(trial.tenths) / 10.0, F64(max_rpm))
+  expect_always_painted(rpm, Tuning {
+    min_rpm: trial.whole_rpm,
+    max_rpm,
+    steady_turns: trial.steady_turns,
+    steady_permille: trial.steady_permille,
+    overdue_permille: trial.overdue_permille,
+    trend_percent: trial.trend_percent,
+  })
 }
