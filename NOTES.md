@@ -16,10 +16,12 @@
 
 ## Other rules
 - A column is lit only in its own time. If it isn't fully shifted by its start, the lights are dark until it is, and if its time runs out first it's missed. A link that takes two columns' time or more for each shift misses almost all of them.
+- The timer's rounding never counts against the motor. A turn may measure a tick outside the speed range. Even with a tolerance of 0, it may differ from the last by 2 ticks, and its pulse may be 4 ticks (250 ns) late.
 - An early pulse cuts off the turn's last columns, and they aren't counted as missed. While a pulse is late but not overdue, the last column stays lit.
 - The controller knows only the pulses. A sensor that evenly lost every second pulse would look like half the speed, and only `min_rpm` guards against that.
 - Wobble is measured at every column that comes due, even one that's late or missed, so it judges the forecast and not the link. Whole turns don't count: each error is taken the short way around from the first column's.
 - Pictures are asked for from time 0, whether or not the lights are on, so the first to be seen may not be the first that was named.
+- Over many hours, rounding moves the simulated rotor's speed by a few parts in 100 million. That can take a very slow motor out of the range, if it's held exactly at one end.
 - The rotor starts half a turn from the sensor. The same files and options always give the same results.
 - In the view, a point is as bright as the average of the passes over it. Rings near the hub are no brighter than the rest, as if the lights' currents were trimmed, and lights that overlap are averaged.
 - A run whose lights never come on isn't an error. It reports no wobble, and its view is black.

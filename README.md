@@ -65,11 +65,11 @@ The file has each picture's columns in order, with no header. src/packing.stet d
 The firmware is src/controller.stet and what it imports. Its timer runs at 16 MHz, and its interrupts are taken to cost no time. An hour of the demo kit takes about two seconds to simulate.
 
 ## What's proved
-These are proved of the firmware, for any pulses and any answers from the drivers.
+These are proved of the firmware, for any pulses and any answers from the drivers. Each limit on a turn or a pulse leaves room for the timer's rounding, which is 4 ticks (250 ns) at most.
 - Its first act at power-up is to put the lights out.
 - A column is latched only after the drivers say that it's fully shifted, and only if it's the column that's due.
 - Whatever is lit belongs to the turn's picture, and only a pulse can change that picture.
-- Nothing is lit unless the last `steady_turns` turns were all in range, and each was close to the one before. If they were, and none of their pulses was later than the two turns before it allow, a turn is painted. So a motor that settles at a speed in the range is always painted, however the controller is tuned.
+- Nothing is lit unless the last `steady_turns` turns were all in range, and each was close to the one before. If they were, and none of their pulses was later than the two turns before it allow, a turn is painted. So a motor that settles at a speed in the range is painted however the controller is tuned, as long as each turn is measured to within a tick.
 - The forecast turn is the last one plus `trend_percent` of its change. Its pulse is overdue from the first tick that's more than `overdue_permille` later, which is less than twice the last turn's length after the last pulse.
 - While it paints, the controller's alarm is never set later than that moment, and a wake from then on puts the lights out.
 - Columns come due in order, each within 9/16 of a timer tick (35 ns) of where the forecast puts it. src/sweep.stet gives that curve.

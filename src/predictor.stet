@@ -5,8 +5,13 @@ must not panic
 import json { Json }
 import ./timer { Ticks, ticks_per_minute }
 
+// The timer may measure a turn this many ticks too long or short. So two equal turns can differ by
+// twice that, and a pulse can miss the forecast from them by four times that. However the
+// controller is tuned, none of this counts against the motor.
+const rounding = 1
+
 const slowest_rpm = 10
-const longest_turn = ticks_per_minute / slowest_rpm
+const longest_turn = ticks_per_minute / slowest_rpm + rounding
 
 pub type Rpm = Int where slowest_rpm <= it <= 100_000
 pub type SteadyTurns = Int where 1 <= it <= 1000
@@ -87,14 +92,16 @@ spec fn turn_before(pulses: [Int], i: Int) -> Int {
 }
 
 spec fn is_in_range(tuning: Tuning, period: Int) -> Bool {
-  period * tuning.min_rpm <= ticks_per_minute and period * tuning.max_rpm >= ticks_per_minute
+  (period - 1) * tuning.min_rpm <= ticks_per_minute
+    and (period + 1) * tuning.max_rpm >= ticks_per_minute
 }
 
 spec fn is_steady(tuning: Tuning, earlier: Int, later: Int) -> Bool {
+  is_within_share = 1000 * later >= earlier * (1000 - tuning.steady_permille)
+    and 1000 * later <= earlier * (1000 + tuning.steady_permille)
   is_in_range(tuning, earlier)
     and is_in_range(tuning, later)
-    and 1000 * later >= earlier * (1000 - tuning.steady_permille)
-    and 1000 * later <= earlier * (1000 + tuning.steady_permille)
+    and (is_within_share or earlier - 2 <= later <= earlier + 2)
 }
 
 spec fn expected_turn(tuning: Tuning, earlier: Int, later: Int) -> Int {
@@ -102,7 +109,7 @@ spec fn expected_turn(tuning: Tuning, earlier: Int, later: Int) -> Int {
 }
 
 spec fn is_overdue(tuning: Tuning, expected: Int, waited: Int) -> Bool {
-  1000 * waited > expected * (1000 + tuning.overdue_permille)
+  1000 * waited > expected * (1000 + tuning.overdue_permille) and waited > expected + 4
 }
 
 spec fn is_forecast(forecast: Forecast, tuning: Tuning, earlier: Int, later: Int) -> Bool {
@@ -144,6 +151,23 @@ pub proof fn a_settled_motor_is_forecast(predictor: Predictor, turns: Int, ticks
   }
 
   claim predictor.forecast is not none
+
+  prove every i in max(1, pulses.size - tuning.steady_turns - 2)..pulses.size {
+    is_in_range(tuning, turn_before(pulses, i))
+      and (turn_before(pulses, i) - ticks / turns).abs() <= 1
+  } by {
+    a_rounded_turn_is_in_range(tuning, turns, ticks, turn_before(pulses, i))
+  }
+
+  good_pulses_bring_a_forecast(predictor)
+}
+
+proof fn a_rounded_turn_is_in_range(tuning: Tuning, turns: Int, ticks: Int, measured: Int) {
+  require turns >= 1 and (measured * turns - ticks).abs() <= turns
+  require tuning.min_rpm * ticks <= turns * ticks_per_minute <= tuning.max_rpm * ticks
+
+  claim is_in_range(tuning, measured)
+  claim (measured - ticks / turns).abs() <= 1
 }
 
 // If its turns all measure the same, its next pulse is expected just when it will come.
@@ -205,11 +229,13 @@ pub fn Predictor.on_pulse(edit self, now: Ticks) {
 
 fn period_in_range(tuning: Tuning, ticks: Int) -> Period? {
   period = try Period.of(ticks)
-  if period * tuning.min_rpm <= ticks_per_minute <= period * tuning.max_rpm { period } else { none }
+  is_too_slow = (period - rounding) * tuning.min_rpm > ticks_per_minute
+  is_too_fast = (period + rounding) * tuning.max_rpm < ticks_per_minute
+  if is_too_slow or is_too_fast { none } else { period }
 }
 
 fn is_close(tuning: Tuning, earlier: Period, later: Period) -> Bool {
-  1000 * (later - earlier).abs() <= earlier * tuning.steady_permille
+  (later - earlier).abs() <= max(earlier * tuning.steady_permille / 1000, 2 * rounding)
 }
 
 fn extrapolate(tuning: Tuning, now: Ticks, earlier: Period, later: Period) -> Forecast {
@@ -217,11 +243,11 @@ fn extrapolate(tuning: Tuning, now: Ticks, earlier: Period, later: Period) -> Fo
 
   // The pulse is overdue from the first tick that's later than the allowance.
   claim result.start == now
-  claim 1000 * (result.overdue_at - 1 - now) <= result.period * (1000 + tuning.overdue_permille)
-  claim 1000 * (result.overdue_at - now) > result.period * (1000 + tuning.overdue_permille)
+  claim not is_overdue(tuning, result.period, result.overdue_at - 1 - now)
+  claim is_overdue(tuning, result.period, result.overdue_at - now)
 
   trend = (later - earlier) * tuning.trend_percent / 100
   period = later + trend
-  allowance = period * tuning.overdue_permille / 1000
+  allowance = max(period * tuning.overdue_permille / 1000, 4 * rounding)
   Forecast { start: now, period, trend, overdue_at: now + period + allowance + 1 }
 }

@@ -25,9 +25,17 @@ test "a steady turn may differ by 2%, and not a tick more" {
   expect forecast_after([turn, turn + sign * 12_801], tuning) is none
 }
 
-test "the speed range includes both its ends" {
-  expect forecast_after([each(160_000, 1_600_000); 5]) is not none
-  expect forecast_after([each(0, 159_999, 1_600_001, 1 << 50); 5]) is none
+test "the speed range includes both its ends, and a tick of rounding" {
+  expect forecast_after([each(159_999, 160_000, 1_600_000, 1_600_001); 5]) is not none
+  expect forecast_after([each(0, 159_998, 1_600_002, 1 << 50); 5]) is none
+}
+
+test "with no tolerance, just the timer's rounding is allowed" {
+  tuning = Tuning { steady_turns: 1, steady_permille: 0, overdue_permille: 0 }
+  sign = each(-1, 1)
+  expect forecast_after([turn, turn + sign * 2], tuning) is not none
+  expect forecast_after([turn, turn + sign * 3], tuning) is none
+  expect forecast_after([turn, turn], tuning)?.overdue_at == 3 * turn + 5
 }
 
 test "the last change in a turn's length is expected again" {

@@ -311,13 +311,13 @@ fn deadlines(pulses: [Int], tuning: Tuning) -> List<Int?> {
 
     (earlier, later) = (pulses[i - 1] - pulses[i - 2], pulse - pulses[i - 1])
     is_steady.push(
-      [earlier, later].all(period => 15 * ms <= period <= 30 * ms)
-        and (later - earlier).abs() <= earlier * tuning.steady_permille / 1000
+      [earlier, later].all(period => 15 * ms - 1 <= period <= 30 * ms + 1)
+        and (later - earlier).abs() <= max(2, earlier * tuning.steady_permille / 1000)
         and (allowed[i - 1] is none or pulse < (allowed[i - 1] else 0))
     )
 
     expected = later + (later - earlier) * tuning.trend_percent / 100
-    deadline = pulse + expected * (1000 + tuning.overdue_permille) / 1000 + 1
+    deadline = pulse + max(expected + 4, expected * (1000 + tuning.overdue_permille) / 1000) + 1
     is_allowed = is_steady.last_items(tuning.steady_turns).all(steady_turn => steady_turn)
     allowed.push(if is_allowed { deadline } else { none })
   }
