@@ -38,3 +38,8 @@ test "a damaged picture is refused" {
   expect decode(each("P2 1 1 9 10", "P2 1 1 9 x", "P5 1 1 9\na")) fails :bad_sample
   expect decode(each("P2 1 1 9 1 1", "P5 1 1 255\nab")) fails :too_long
 }
+
+test "a spare blank before binary pixels is refused, even if the last one looks like a blank" {
+  header = each("P6\r\n1 1\r\n255\r\n", "P6 1 1 255 \n")
+  expect decode(binary(header, [255, 0, each(u8(' '), '\n', '#', 33)])) fails :too_long
+}
