@@ -43,3 +43,31 @@ test "a spare blank before binary pixels is refused, even if the last one looks 
   header = each("P6\r\n1 1\r\n255\r\n", "P6 1 1 255 \n")
   expect decode(binary(header, [255, 0, each(u8(' '), '\n', '#', 33)])) fails :too_long
 }
+
+table Sample | value: u8 {
+  tab        | 9
+  line_feed  | 10
+  carriage   | 13
+  space      | 32
+  hash       | 35
+  black      | 0
+  white      | 255
+}
+
+test "a binary picture is read as it was written or is refused, whatever is around its pixels" (
+  samples: [Sample; 3],
+) {
+  values = samples.map(sample => sample.value)
+  written = decode("P3 1 1 255 {values[0]} {values[1]} {values[2]}")
+  gap = each("\n", " ", "#c\n", "\r\n", " \n", "\n\n\n", "\n#\n", "#c\r\n")
+  tail = each("", "\n", "\r\n", "#c")
+  read = decode(concat(["P6 1 1 255", gap, values, tail])) catch _ {
+    // A well-formed file is never refused. Nor is a line end after it, if that leaves no doubt.
+    is_well_formed = gap is "\n" | " " | "#c\n"
+    is_plain = tail is "\n" | "\r\n" and samples[0] is :black | :white
+    expect not (is_well_formed and (tail == "" or is_plain))
+    return
+  }
+
+  expect read == written
+}
