@@ -38,6 +38,7 @@ pub fn decode(file: [u8]) -> Picture fails Problem {
   height = Side.of(reader.header_number()) else fail :bad_header
   full_scale = FullScale.of(reader.header_number()) else fail :bad_header
   if kind.is_binary { reader.finish_header() }
+  may_be_header = reader.rest.first() is some(byte) and word_end.has(byte)
 
   // Every pixel takes a byte at least, so a short file can't ask for much memory.
   if width * height > reader.rest.size { fail :cut_short }
@@ -53,7 +54,17 @@ pub fn decode(file: [u8]) -> Picture fails Problem {
     if kind.is_gray { pixel = [pixel[0]; 3] }
   }
 
-  if not reader.word().is_empty() { fail :too_long }
+  // Binary samples have no comments. Blanks may follow them, unless they began with what could be
+  // more of the header, as after CR LF. Then the blanks could be samples, and all are out of step.
+  extra = if not kind.is_binary {
+    reader.word()
+  } else if may_be_header {
+    reader.rest
+  } else {
+    reader.rest.trim_chars(blank)
+  }
+
+  if not extra.is_empty() { fail :too_long }
   Picture { width, height, pixels }
 }
 
