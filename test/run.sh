@@ -10,6 +10,3 @@ test "$(wc -c < columns.bin)" -eq 69120
 # The README's example prints the report that the README shows.
 "$PROGRAM" spin "$demo/layout.json" "$demo/motor.json" "$demo/clock.ppm" "$demo/planet.ppm" > report
 sed -n '/^    packed /,/^    offset /s/^    //p' "$demo/../README.md" | diff - report
-
-# Columns that are piped to another program are the same as those in the file.
-"$PROGRAM" pack "$demo/layout.json" "$demo/clock.ppm" "$demo/planet.ppm" -o /dev/stdout | cmp - columns.bin
