@@ -35,7 +35,7 @@ To write just the columns, as they'd go in the controller's flash:
 
     tmp/wand pack demo/layout.json demo/clock.ppm demo/planet.ppm -o tmp/columns.bin
 
-The file has each picture's columns in order, with no header. src/packing.stet describes a column's bits. The exit code is 2 for bad input, and 3 if the output can't be written.
+The file has each picture's columns in order, with no header. src/packing.stet describes a column's bits. With `-o /dev/stdout`, either command's output can be piped, and its report goes to standard error. The exit code is 2 for bad input, and 3 if the output can't be written.
 
 ## Your own kit
 **Pictures** are PPM or PGM. Each is centered on the hub with its longer side across the disc, and dithered to the lights' levels.

@@ -70,8 +70,7 @@ fn pack(layout_file: cli.File, pictures: [cli.File], options: Pack) {
   refuse_to_replace(out, [layout_file] + pictures)
   layout = read_json<Layout>(layout_file)
   reel = read_reel(layout, pictures)
-  write(out, reel.bytes)
-  write(none, report.describe_reel(reel, layout))
+  write_and_report(out, reel.bytes, report.describe_reel(reel, layout))
 }
 
 fn spin(layout_file: cli.File, motor_file: cli.File, pictures: [cli.File], options: Spin) {
@@ -91,16 +90,15 @@ fn spin(layout_file: cli.File, motor_file: cli.File, pictures: [cli.File], optio
   var eye = Eye(looks, timer.from_duration(options.persistence), reel.format.column_size())
   outcome =
     rig.run(reel, layout, profile, timer.from_duration(options.hold), span => eye.watch(span))
-  if out is not none {
-    var sheet = view.new_sheet(looks.size, options.size)
-    for number, look in looks {
-      view.draw(edit sheet, number, options.size, layout, eye.arcs_at(look))
-    }
+  summary = heading + report.describe_run(outcome, layout, profile)
+  path = out else return write(none, summary)
 
-    write(out, png.encode(sheet))
+  var sheet = view.new_sheet(looks.size, options.size)
+  for number, look in looks {
+    view.draw(edit sheet, number, options.size, layout, eye.arcs_at(look))
   }
 
-  write(none, heading + report.describe_run(outcome, layout, profile))
+  write_and_report(path, png.encode(sheet), summary)
 }
 
 fn look_times(asked: [Duration], profile: Profile) -> List<Ticks> {
@@ -141,6 +139,16 @@ fn read_reel(layout: Layout, pictures: [cli.File]) -> Reel {
   }
 
   reel
+}
+
+// The summary goes to standard output, unless that's where the contents go.
+fn write_and_report(out: Path, contents: [u8], summary: Str) {
+  is_stdout = io.is_same_file(out, "/dev/stdout") catch e {
+    fail Failure.write_failed(e.unquoted())
+  }
+
+  write(out, contents)
+  if is_stdout { io.print_error(summary.trim_suffix("\n")) } else { write(none, summary) }
 }
 
 // With no path, this writes to standard output.
