@@ -1,6 +1,7 @@
 // These tests run the real main on a simulated machine.
 import server/scenarios {
-  CommandResult, check_all_or_nothing, read_file, read_file_bytes, run_command, write_file,
+  CommandResult, check_all_or_nothing, main_host, read_file, read_file_bytes, run_command,
+  write_file,
 }
 
 const layout_json: Str = """
@@ -65,6 +66,14 @@ test "an input is never overwritten" with scenarios {
 
 test "output that can't be written has its own exit code" with scenarios {
   with_wand(() => expect run_command("pack layout red -o nowhere/out").exit_code == 3)
+}
+
+test "output that can't even be looked at isn't blamed on the input" with scenarios {
+  with_wand(() => {
+    main_host().edit_disk(disk => disk.denied = ["out"])
+    expect run_command("pack layout red -o out")
+      == CommandResult { exit_code: 3, stderr: "wand: out: access is denied\n" }
+  })
 }
 
 test "whatever fails, the columns are written whole or not at all" with scenarios {
