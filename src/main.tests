@@ -68,11 +68,16 @@ test "output that can't be written has its own exit code" with scenarios {
   with_wand(() => expect run_command("pack layout red -o nowhere/out").exit_code == 3)
 }
 
-test "output that can't even be looked at isn't blamed on the input" with scenarios {
+test "whichever file is denied, it's named, with the exit code for its part" with scenarios {
   with_wand(() => {
-    main_host().edit_disk(disk => disk.denied = ["out"])
-    expect run_command("pack layout red -o out")
-      == CommandResult { exit_code: 3, stderr: "wand: out: access is denied\n" }
+    command = each("pack layout red quarters -o out", "spin layout motor red -o out --size 16")
+    name = each("layout", "motor", "red", "quarters", "out")
+    if not command.contains(name) { return }
+    if each(false, true) { write_file("out", "from an earlier run") }
+    main_host().edit_disk(disk => disk.denied = [name])
+    exit_code = if name == "out" { 3 } else { 2 }
+    expect run_command(command)
+      == CommandResult { exit_code, stderr: "wand: {name}: access is denied\n" }
   })
 }
 
