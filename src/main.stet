@@ -113,9 +113,11 @@ fn look_times(asked: [Duration], profile: Profile) -> List<Ticks> {
 }
 
 fn refuse_to_replace(out: Path, inputs: [cli.File]) {
+  existing = io.stat(out) catch e { fail Failure.write_failed(e.unquoted()) }
+  replaced = existing else return
   for input in inputs {
-    is_same = io.is_same_file(out, input.path()) catch e { fail Failure.bad_input("{e}") }
-    if is_same {
+    stat = io.stat(input.path()) catch e { fail Failure.bad_input(e.unquoted()) }
+    if stat is some(file) and file.is_same_file(replaced) {
       fail Failure.bad_input("--out would replace the input {input}")
     }
   }
