@@ -53,6 +53,13 @@ test "two lights on one ring are averaged" {
   expect corners(image).all(color => color == [188, 188, 0])
 }
 
+test "two arms paint a whole ring in half a turn, at full brightness" {
+  both_red: [u8] = [0, 0, 255, 0, 0, 255]
+  layout = layout_of([tip, Arm { ..tip, degrees: 180.0 }])
+  image = drawn(layout, [Arc { from: 0.0, to: 0.5, column: both_red }])
+  expect corners(image).all(color => color == [255, 0, 0])
+}
+
 test "a light on the hub is a dot" {
   hub = Arm { lights: 1, first_mm: 0.0, last_mm: 0.0 }
   arcs = [0.0, 0.5].map(from => Arc { from, to: from + 0.5, column: red })
