@@ -68,6 +68,34 @@ test "a light on the hub is a dot" {
 
 type Sixtyfourths = Int where 0 <= it < 64
 
+type ArmCount = Int where 1 <= it <= 6
+
+// Draws evenly spaced arms whose lights are all red, as the rotor goes this far.
+fn red_arms(count: ArmCount, start: F64, turns: F64) -> Image {
+  arms = List.filled_by(count, i => Arm { ..tip, degrees: 360.0 * F64(i) / F64(count) })
+  column = List.filled_by(3 * count, i => red[i % 3])
+  drawn(
+    layout_of(arms),
+    List.filled_by(4, i => Arc {
+      from: start + turns * F64(i) / 4.0,
+      to: start + turns * F64(i + 1) / 4.0,
+      column: column[..],
+    }),
+  )
+}
+
+test "a ring is as bright whichever arms painted it, and however often" (
+  count: ArmCount,
+  start: Sixtyfourths,
+  extra: Sixtyfourths,
+) {
+  (from, share) = (F64(start) / 64.0, 1.0 / F64(count))
+  (by_one, by_all) = (red_arms(1, 0.0, 1.0), red_arms(count, from, share))
+  for i, level in by_all.rgb { expect (Int(level) - Int(by_one.rgb[i])).abs() <= 1 }
+
+  expect corners(red_arms(count, from, share + F64(extra) / 32.0)) == corners(by_one)
+}
+
 // The plain version walks along each arc, in sixty-fourths of a turn.
 test "each sector gets the share of it that an arc crosses" (
   paths: List<(Sixtyfourths, Sixtyfourths)>,
