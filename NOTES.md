@@ -24,6 +24,6 @@
 - Pictures are asked for from time 0, whether or not the lights are on, so the first to be seen may not be the first that was named.
 - Over many hours, rounding moves the simulated rotor's speed by a few parts in 100 million. That can take a very slow motor out of the range, if it's held exactly at one end.
 - The rotor starts half a turn from the sensor. The same files and options always give the same results.
-- In the view, a point is as bright as the average of the passes over it. Rings near the hub are no brighter than the rest, as if the lights' currents were trimmed, and lights that overlap are averaged.
+- In the view, a point is as bright as the average of the passes over it. Rings near the hub are no brighter than the rest, as if the lights' currents were trimmed, and where several lights have passed, they are averaged.
 - A run whose lights never come on isn't an error. It reports no wobble, and its view is black.
 - `--out` may not name one of the inputs, and is written whole or not at all.

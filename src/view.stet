@@ -41,24 +41,27 @@ fn to_srgb(light: F32) -> u8 {
 
 // A picture in polar form. Band n is from n to n + 1 pixels from the hub, and is split into
 // sectors.
-type Disc { sectors: Size, bands: List<Band> }
+type Disc { sectors: Size, bands: List<List<Spot>> }
 
-// `cover` is how many lights' worth have been added, since lights may overlap.
-type Band { colors: List<Color>, cover: F32 = 0.0 }
+// `cover` is how many lights' worth have passed over it, since lights may overlap.
+type Spot { color: Color = [0.0; 3], cover: F32 = 0.0 }
 
 fn expose(layout: Layout, arcs: [Arc], size: Pixels) -> Disc {
   sectors = 4 * size
-  blank = Band { colors: List.filled(sectors, [F32(0); 3]) }
+  blank = List.filled(sectors, Spot {})
   var disc = Disc { sectors, bands: List.filled(size / 2, blank) }
 
   format = layout.format()
   pixels_per_mm = F64(disc.bands.size) / layout.radius_mm()
   width = layout.light_mm * pixels_per_mm
-  var ring = List.filled(sectors, [F32(0); 3]), first_channel = 0
+  var ring = List.filled(sectors, Spot {}), first_channel = 0
   for arm in layout.arms {
     passes = sum_along(arcs, arm, sectors, _ => 1.0)
+    reached = passes.map(count => min(1.0, count))
     for light in 0..arm.lights {
       radius = arm.radius_mm(light) * pixels_per_mm
+      smear = width / (tau * max(radius, width / tau))
+      for sector, cover in blur(reached, smear) { ring[sector].cover = F32(cover) }
       for channel in 0..channels_per_light {
         var amounts = sum_along(arcs, arm, sectors, arc => {
           column = arc.column else return 0.0
@@ -66,8 +69,7 @@ fn expose(layout: Layout, arcs: [Arc], size: Pixels) -> Disc {
         })
 
         for sector, edit amount in amounts { amount /= max(1.0, passes[sector]) }
-        blurred = blur(amounts, width / (tau * max(radius, width / tau)))
-        for sector, edit color in ring { color[channel] = F32(blurred[sector]) }
+        for sector, amount in blur(amounts, smear) { ring[sector].color[channel] = F32(amount) }
       }
 
       disc.add_ring(ring, radius - width / 2.0, radius + width / 2.0)
@@ -125,13 +127,13 @@ fn blur(ring: [F64], turns: F64) -> List<F64> {
   blurred
 }
 
-fn Disc.add_ring(edit self, ring: [Color], inner: F64, outer: F64) {
+fn Disc.add_ring(edit self, ring: [Spot], inner: F64, outer: F64) {
   for radius, edit band in @bands {
     overlap = F32(min(outer, F64(radius + 1)) - max(inner, F64(radius)))
     if overlap <= 0.0 { continue }
-    band.cover += overlap
-    for sector, edit color in band.colors {
-      for channel in 0..3 { color[channel] += overlap * ring[sector][channel] }
+    for sector, edit spot in band {
+      spot.cover += overlap * ring[sector].cover
+      for channel in 0..3 { spot.color[channel] += overlap * ring[sector].color[channel] }
     }
   }
 }
@@ -145,8 +147,9 @@ fn Disc.color_at(self, x: F64, y: F64) -> Color {
   var color: Color = [0.0; 3]
   for (radius, share) in [(inner, 1.0 - past), (inner + 1, past)] {
     band = @bands.get(radius) else break  // Beyond the rim it's black.
-    weight = share / max(1.0, band.cover)
-    for channel in 0..3 { color[channel] += weight * band.colors[sector][channel] }
+    spot = band[sector]
+    weight = share / max(1.0, spot.cover)
+    for channel in 0..3 { color[channel] += weight * spot.color[channel] }
   }
 
   color
