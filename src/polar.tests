@@ -61,6 +61,11 @@ test "around a ring, the levels add up to the picture's light" (gray: u8, bits: 
   expect (F64(total) - wanted).abs() < 1.1
 }
 
+test "one white pixel lights the whole rim, with no notches" {
+  layout = layout_of(4096, 8, [Arm { lights: 1, first_mm: 200.0, last_mm: 200.0 }])
+  expect ring(layout, "P2 1 1 1 1", 0).count(color => color != [255; 3]) == 0
+}
+
 // The rest of this file compares generated kits and pictures with a plain version in floats.
 
 type Few = Int where 1 <= it <= 7
