@@ -137,6 +137,32 @@ test "each light shows the patch of the picture that it sweeps" (
   }
 }
 
+type Doublings = Int where 1 <= it <= 4
+
+test "a picture with few pixels is packed just as an enlargement of it is" (
+  width: Few,
+  height: Few,
+  doublings: Doublings,
+  seed: u32,
+) {
+  var rng = random.new(seed)
+  grays = List.filled_by(width * height, _ => rng.below(256))
+  layout =
+    layout_of(360, 8, [Arm { lights: 8, first_mm: 0.0, last_mm: 100.0 + 900.0 * rng.float() }])
+  packed = [1, 1 << doublings].map(scale => {
+    var text = "P2 {scale * width} {scale * height} 255"
+    for y in 0..scale * height {
+      for x in 0..scale * width { text.add(" {grays[y / scale * width + x / scale]}") }
+    }
+
+    var reel = Reel(layout.format(), layout.columns)
+    add_picture(edit reel, layout, decode(text))
+    reel
+  })
+
+  expect packed[0] == packed[1]
+}
+
 test "dithering draws an even gray with no spokes and no colors" {
   layout = layout_of(16, 1, [Arm { lights: 8, first_mm: 2.0, last_mm: 16.0 }])
   rings = List.filled_by(8, light => ring(layout, "P2 1 1 255 188", light))
