@@ -12,8 +12,11 @@ const samples = 4
 
 // Points are found in fixed point, which is several times as quick as converting floats to indexes.
 const direction_bits = 24
-const distance_bits = 8
-const point_bits = direction_bits + distance_bits
+
+// The fewer pixels a picture has, the more finely each is divided, since it covers more lights.
+fn distance_bits(picture: Picture) -> Int {
+  36 - u32(max(picture.width, picture.height)).bit_width()
+}
 
 data Direction { right: i32, down: i32 }
 
@@ -53,7 +56,7 @@ fn sample_distances(layout: Layout, picture: Picture) -> List<Distances> {
     var distances: Distances = [0; samples]
     for sample, edit distance in distances {
       mm = arm.radius_mm(light) + (sample_offset(sample) - 0.5) * layout.light_mm
-      distance = to_fixed_point(mm * pixels_per_mm, distance_bits)
+      distance = to_fixed_point(mm * pixels_per_mm, distance_bits(picture))
     }
 
     distances
@@ -74,6 +77,7 @@ fn to_fixed_point(number: F64, bits: Int) -> Int {
 }
 
 fn patch_color(picture: Picture, directions: [Direction; samples], distances: Distances) -> Color {
+  point_bits = direction_bits + distance_bits(picture)
   (hub_x, hub_y) = (picture.width << (point_bits - 1), picture.height << (point_bits - 1))
   var total: Color = [0.0; 3]
   for distance in distances {
