@@ -19,3 +19,9 @@ test "jitter delays pulses by up to its limit" {
   delays = pulses.map(time => time % 16_000)
   expect delays.size == 500 and delays.min() == 0 and delays.max() == 16
 }
+
+test "a long run that loses every second pulse doesn't take long" {
+  dropouts = List.filled_by(400_000, i => Dropout { from_ms: 80 * i, to_ms: 80 * i + 40 })
+  pulses = pulses_from(Flaws { dropouts }, List.filled_by(800_000, turn => 40 * turn))
+  expect pulses.size == 400_000
+}
