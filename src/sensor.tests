@@ -14,6 +14,14 @@ test "a dropout loses pulses, and false ones come in their place in time" {
   expect pulses_from(flaws, [10, 20, 30, 40, 50]) == [5, 10, 40, 45, 50].map(ms => 16_000 * ms)
 }
 
+test "a pulse is lost just if a dropout covers it, in any order" (spans: List<(u8, u8)>) {
+  dropouts =
+    spans.map(((from, length)) => Dropout { from_ms: from, to_ms: Int(from) + length % 16 })
+  index_ms = List.filled_by(90, turn => 3 * turn)
+  kept = index_ms.filter(ms => not dropouts.any(dropout => dropout.from_ms <= ms < dropout.to_ms))
+  expect pulses_from(Flaws { dropouts }, index_ms) == kept.map(ms => 16_000 * ms)
+}
+
 test "jitter delays pulses by up to its limit" {
   pulses = pulses_from(Flaws { jitter_us: 1 }, List.filled_by(500, ms => ms))
   delays = pulses.map(time => time % 16_000)

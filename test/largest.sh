@@ -29,3 +29,18 @@ sed 's/"at_ms": 6000/"at_ms": 3600000/' "$demo/motor.json" > hour.json
 "$PROGRAM" spin "$demo/layout.json" hour.json "$demo/clock.ppm" -o eye.png > report
 grep -q ' 0 missed' report
 grep -q 'wobble   0\.07. degrees' report
+
+# A profile may list about as many set points and sensor faults as the run has turns. That takes
+# seconds, and would take minutes if each turn looked through a list.
+awk 'BEGIN {
+  n = 600000
+  printf "{\"speed\": [{\"at_ms\": 0, \"rpm\": 30000}"
+  for (i = 1; i <= n; i++) printf ", {\"at_ms\": %d, \"rpm\": 30000}", 4 * i
+  printf "], \"sensor\": {\"false_pulses_ms\": [0"
+  for (i = 1; i < n; i++) printf ", %d", 4 * i
+  printf "], \"dropouts\": [{\"from_ms\": 0, \"to_ms\": 2}"
+  for (i = 1; i < n; i++) printf ", {\"from_ms\": %d, \"to_ms\": %d}", 4 * i, 4 * i + 2
+  print "]}}"
+}' > faulty.json
+timeout 60 "$PROGRAM" spin "$demo/layout.json" faulty.json "$demo/clock.ppm" > report
+grep -q '1,200,000 turns, 1,200,000 pulses' report
