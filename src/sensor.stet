@@ -16,22 +16,35 @@ pub data Flaws is Json {
   false_pulses_ms: List<Milliseconds> = [],
 }
 
-pub type Sensor { flaws: Flaws, rng: random.Rng, pending: Heap<Ticks> }
+pub type Sensor {
+  jitter_us: JitterMicroseconds,
+  dropouts_ahead: List<Dropout>,  // with the soonest last
+  blind_until: Ticks = 0,
+  rng: random.Rng,
+  pending: Heap<Ticks>,
+}
 
-pub fn Sensor.new(take flaws: Flaws, seed: Int) -> Sensor {
+pub fn Sensor.new(flaws: Flaws, seed: Int) -> Sensor {
   var pending = Heap<Ticks>()
   for time in flaws.false_pulses_ms { pending.push(timer.from_ms(time), (a, b) => a < b) }
-  Sensor { flaws, rng: random.stream(seed, 1), pending }
+  Sensor {
+    jitter_us: flaws.jitter_us,
+    dropouts_ahead: flaws.dropouts.sorted_by(dropout => -dropout.from_ms),
+    rng: random.stream(seed, 1),
+    pending,
+  }
 }
 
+// Times have to come in order.
 pub fn Sensor.on_index(edit self, time: Ticks) {
-  delay = @rng.between(0, @flaws.jitter_us * (ticks_per_second / 1_000_000))
-  if @flaws.dropouts.any(dropout => dropout.covers(time)) { return }
-  @pending.push(time + delay, (a, b) => a < b)
-}
+  delay = @rng.between(0, @jitter_us * (ticks_per_second / 1_000_000))
+  while @dropouts_ahead.last() is some(dropout) and timer.from_ms(dropout.from_ms) <= time {
+    @blind_until = max(@blind_until, timer.from_ms(dropout.to_ms))
+    _ = @dropouts_ahead.pop()
+  }
 
-fn Dropout.covers(self, time: Ticks) -> Bool {
-  timer.from_ms(@from_ms) <= time < timer.from_ms(@to_ms)
+  if time < @blind_until { return }
+  @pending.push(time + delay, (a, b) => a < b)
 }
 
 // Returns the time of the earliest pulse that has yet to be delivered.
