@@ -154,6 +154,19 @@ test "a picture that stands still upside down has an offset, and no wobble" {
   expect summary.offset.abs() > 0.4999 and summary.peak_to_peak < 0.0001
 }
 
+test "a first turn that's upside down doesn't spoil the measure of all the rest" {
+  // The real pulses start after 240 ms, half a turn out of step with the false ones.
+  sensor = Flaws {
+    jitter_us: 5,
+    dropouts: [Dropout { from_ms: 0, to_ms: 240 }],
+    false_pulses_ms: List.filled_by(6, turn => 40 * turn),
+  }
+
+  // Over 100 turns are in place, so one that's half a turn out makes under 0.5 / sqrt(100).
+  summary = try observe(kit(), Profile { ..steady(4600), sensor }).0.wobble.summary()
+  expect summary.rms < 0.05 and summary.offset.abs() < 0.005
+}
+
 data Due { at: Int, index: Int }
 
 // Returns every column that the forecasts call for. It has no board, so the link plays no part.
