@@ -4,6 +4,7 @@ import ./motor { SetPoint, Wander }
 import ./predictor { Percent, Permille, Predictor, Rpm, Tuning }
 import ./sensor { Dropout, Flaws }
 import ./sweep { Sweep }
+import ./wobble { Summary }
 
 const ms = 16_000
 const columns = 24
@@ -135,13 +136,25 @@ test "the reported wobble is the one that's seen, and following the trend cuts i
 fn expect_wobble(outcome: Outcome, differences: [F64]) {
   expect outcome.wobble.samples == differences.size
   summary = outcome.wobble.summary() else return
-  first = differences[0] - differences[0].round()
-  errors = differences.map(difference => difference - (difference - first).round())
+
+  // The circle of errors is cut at a sixteenth, at one of the places that give least
+  // wobble.
+  plain = List.filled_by(16, cut => plain_wobble(differences, F64(cut) / 16.0))
+  expect plain.all(other => summary.rms < other.rms + 1e-9)
+  expect plain.any(same => {
+    turned = summary.offset - same.offset
+    (turned - turned.round()).abs() < 1e-9
+      and (summary.rms - same.rms).abs() < 1e-9
+      and (summary.peak_to_peak - same.peak_to_peak).abs() < 1e-9
+  })
+}
+
+fn plain_wobble(differences: [F64], cut: F64) -> Summary {
+  errors = differences.map(difference => difference - (difference - cut).ceil())
   mean = errors.sum() / F64(errors.size)
   rms = (errors.sum(error => (error - mean).powi(2)) / F64(errors.size)).sqrt()
   sorted = errors.sorted_by(error => error)
-  expect (summary.offset - mean).abs() < 1e-9 and (summary.rms - rms).abs() < 1e-9
-  expect (summary.peak_to_peak - (sorted[sorted.size - 1] - sorted[0])).abs() < 1e-9
+  Summary { offset: mean, rms, peak_to_peak: sorted[sorted.size - 1] - sorted[0] }
 }
 
 test "a picture that stands still upside down has an offset, and no wobble" {

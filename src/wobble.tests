@@ -1,5 +1,21 @@
 import random
 
+test "errors are measured around their mean, the short way around the circle" {
+  var wobble = Wobble()
+  expect wobble.summary() is none
+  wobble.add(7.875, 0.0)
+  wobble.add(9.125, 0.75)
+  expect wobble.summary() == Summary { offset: 0.125, rms: 0.25, peak_to_peak: 0.5 }
+}
+
+test "turning the whole picture changes its offset, and not its wobble" {
+  offset = F64(each(-7..=8)) / 16.0
+  var wobble = Wobble()
+  wobble.add(3.0 + offset + 0.125, 0.0)
+  wobble.add(4.5 + offset - 0.125, 0.5)
+  expect wobble.summary() == Summary { offset, rms: 0.125, peak_to_peak: 0.25 }
+}
+
 type Spread = Int where 0 <= it <= 64
 
 fn rms_from(offset: F64, errors: [F64]) -> F64 {
