@@ -5,12 +5,17 @@
 - **When is a pulse "overdue"?** Taken as later than predicted by more than a share of the turn, which the layout file sets. The speed then has to be steady all over again.
 - **Which loop has no division?** Taken as all that runs for each column while the wand spins, in the controller and in the simulation around it. Work that's done once a turn may divide, and so may packing the pictures and drawing the view.
 - **Which file formats?** The spec names none. Pictures are PPM or PGM, layouts and motor profiles are JSON, and the eye's view is a PNG.
+- **Should the firmware guard against regular false pulses?** It believes any that are steady. So hum on the sensor keeps a stalled wand lit, and one false pulse just before the index can change the picture that much early. Only a second sensor could tell.
+- **Should a link that's far too slow show fewer columns?** At twice the link's top speed the demo kit shows 1 column of 157,020, while the report lists its pictures and a wobble of 0.001 degrees. Only the count of missed columns warns of it. The firmware could show every third column, and the wobble could count late ones where they're lit.
+- **Should columns that an early pulse cuts off count as missed?** They don't, since the link isn't at fault. So a motor that's speeding up can lose a thin wedge at the top of the picture, with "0 missed".
+- **Should large pictures be scaled down first?** A light takes 16 samples of the patch that it sweeps, so lines that are much thinner than a light get gaps, and fine stripes get false patterns. Averaging the whole patch would be slower.
+- **Should every picture be sure of a turn?** Pictures are asked for by the clock, so a `--hold` that's shorter than a turn skips some. With two pictures and half a turn's hold, one is never seen.
 
 ## Rules that must always hold
 1. I never see a half-shifted column.
 2. No turn mixes two pictures: a picture changes only at the start of a turn.
 3. The lights stay dark from power-up until the speed is steady.
-4. The lights go dark when an expected pulse is overdue, so a stalled wand never stays lit.
+4. The lights go dark when an expected pulse is overdue, so a stalled wand never stays lit unless its sensor goes on firing.
 5. The picture stands still and the right way up while the motor wanders, and the wobble that's reported is the real one.
 6. The per-column loop never divides.
 

@@ -27,7 +27,7 @@ tmp/eye.png has the four views: the planet, a change of picture, the clock, and 
              0.669 degrees (1.49 mm at the rim) peak to peak
     offset   0.021 degrees (0.05 mm at the rim) clockwise
 
-Wobble is how far the arm really is from where each column belongs, as that column comes due. It's measured around the mean error, which is the offset. A column is late or missed if it wasn't shifted in time.
+Wobble is how far the arm really is from where each column belongs, as that column comes due. It's measured around the mean error, which is the offset. A column is late or missed if it wasn't shifted in time. The link's top speed has no margin: near it, even a perfect motor has a few late columns, and jitter makes many more.
 
 The pictures take turns, for `--hold` each (1s). `--persistence` is how long light lingers in the eye (100ms), and `--size` is a view's width in pixels (512). With no `--at`, the view is of the run's end.
 
@@ -38,7 +38,7 @@ To write just the columns, as they'd go in the controller's flash:
 The file has each picture's columns in order, with no header. src/packing.stet describes a column's bits. With `-o /dev/stdout`, either command's output can be piped, and its report goes to standard error. The exit code is 2 for bad input, and 3 if the output can't be written.
 
 ## Your own kit
-**Pictures** are PPM or PGM. Each is centered on the hub with its longer side across the disc, and dithered to the lights' levels.
+**Pictures** are PPM or PGM. Each is centered on the hub with its longer side across the disc, and dithered to the lights' levels. Scale a large one down first, to a few pixels for each light's width, or its thin lines will have gaps.
 
 **The layout** is JSON, like demo/layout.json. Defaults are in brackets.
 
@@ -84,7 +84,7 @@ These are proved of the firmware on the simulated drivers, which power up lit an
 ### Where the proofs stop
 - They assume that the board calls the firmware at each pulse, at its alarm and at the end of each shift. That the simulation does so is only tested.
 - They start when the firmware does. A real board has to hold the drivers' outputs off until then, as with a pull-up on their enable pin.
-- They take src/chain.stet as a true model of the drivers, and the pulses as all that's known of the rotor. They don't say how near a forecast is to the real rotor, or that a link is quick enough.
+- They take src/chain.stet as a true model of the drivers, and the pulses as all that's known of the rotor, so steady false pulses can keep a stalled wand lit. They don't say how near a forecast is to the real rotor, or that a link is quick enough.
 - They start from the levels that src/polar.stet chooses, and end at the latches.
 
 ## What's checked as it runs
