@@ -29,7 +29,7 @@ tmp/eye.png has the four views: the planet, a change of picture, the clock, and 
 
 Wobble is how far the arm really is from where each column belongs, as that column comes due. It's measured around the mean error, which is the offset. A column is late or missed if it wasn't shifted in time. The link's top speed has no margin: near it, even a perfect motor has a few late columns, and jitter makes many more.
 
-The pictures take turns, for `--hold` each (1s). `--persistence` is how long light lingers in the eye (100ms), and `--size` is a view's width in pixels (512). With no `--at`, the view is of the run's end.
+The pictures take turns, for `--hold` each (1s). They're asked for by the clock, so a hold that's shorter than a turn may skip pictures, and some may never be seen. `--persistence` is how long light lingers in the eye (100ms), and `--size` is a view's width in pixels (512). With no `--at`, the view is of the run's end.
 
 To write just the columns, as they'd go in the controller's flash:
 
