@@ -121,10 +121,44 @@ test "a rotor that's slower than its forecast turns the picture counterclockwise
 test "a motor that's never steady gives a black view and no wobble" with scenarios {
   with_wand(() => {
     write_file("slow", motor_json.replace("1500", each("0", "599")))
+    write_file("layout", layout_json.replace("100000", each("100000", "1")))
+    expect not run_command("spin layout slow red").stdout.contains("\ncolumns")
     result = run_command("spin layout slow red -o out --size 16")
     expect result.exit_code == 0
     expect result.stdout.ends_with("since the speed was never steady within 600 to 6000 rpm\n")
     expect read_file_bytes("out") == png.encode(view.new_sheet(1, 16))
+  })
+}
+
+// Spins one light with ten columns to a turn, at an even speed, and returns the report from its
+// `columns` line on.
+fn report_ending(serial_hz: Int, end_ms: Int, pictures: Str = "red") -> Text {
+  write_file(
+    "ten",
+    """
+      \{"columns": 10, "bits": 8, "serial_hz": {serial_hz}, "light_mm": 2,
+       "arms": [\{"lights": 1, "first_mm": 99, "last_mm": 99}]}
+      """,
+  )
+  write_file(
+    "even",
+    """
+      \{"speed": [\{"at_ms": 0, "rpm": 1500}, \{"at_ms": {end_ms}, "rpm": 1500}]}
+      """,
+  )
+
+  result = run_command("spin ten even {pictures}")
+  expect result.exit_code == 0 and result.stderr == ""
+  result.stdout[(result.stdout.find_bytes("columns  ") else panic("no column came due"))..]
+}
+
+test "a link that's too slow to light any column gives no wobble" with scenarios {
+  with_wand(() => {
+    expect report_ending(serial_hz: 1, end_ms: 410) == """
+      columns  0 on time, 0 late, 48 missed
+      wobble   not measured, since the link was too slow to light any column
+
+      """
   })
 }
 
