@@ -18,6 +18,11 @@ pub fn describe_reel(reel: Reel, layout: Layout) -> Text {
 }
 
 pub fn describe_run(outcome: Outcome, layout: Layout, profile: Profile) -> Text {
+  // There's no wobble or offset for a run in which no column was lit.
+  claim if outcome.columns_on_time == 0 and outcome.columns_late == 0 {
+    describe_angle never called
+  }
+
   var text = "run      {seconds(profile.end())}, {outcome.turns.with_noun("turn", "turns")}, "
     + "{outcome.pulses.with_noun("pulse", "pulses")}\n"
 

@@ -2,6 +2,7 @@
 import ./layout { Arm }
 import ./motor { SetPoint, Wander }
 import ./predictor { Percent, Permille, Predictor, Rpm, Tuning }
+import ./report { describe_run }
 import ./sensor { Dropout, Flaws }
 import ./sweep { Sweep }
 import ./wobble { Summary }
@@ -382,6 +383,18 @@ test "whatever the motor, sensor and link do, the wobble is that of every column
   (layout, profile) = (kit(trial.tuning(), trial.link.hz), trial.profile())
   outcome = observe(layout, profile, (Int(trial.hold_ms) + 1) * ms).0
   expect_wobble_of_all_columns(outcome, layout, profile)
+}
+
+type Halvings = Int where 0 <= it <= 20
+
+test "however slow the link, the report gives a wobble just when a light was seen" (
+  halvings: Halvings,
+  end_ms: RunMs,
+  hold_ms: u8,
+) {
+  (layout, profile) = (kit(serial_hz: 1 << (20 - halvings)), steady(200 + end_ms))
+  (outcome, flashes) = observe(layout, profile, (Int(hold_ms) + 1) * ms)
+  expect describe_run(outcome, layout, profile).contains("degrees") == not flashes.is_empty()
 }
 
 type RpmTenths = Int where 0 <= it <= 9
