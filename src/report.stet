@@ -38,6 +38,11 @@ pub fn describe_run(outcome: Outcome, layout: Layout, profile: Profile) -> Text 
   text.add(
     "columns  {outcome.columns_on_time.with_commas()} on time, {outcome.columns_late.with_commas()} late, {missed.with_commas()} missed\n"
   )
+
+  if missed == outcome.columns_due {
+    return text + "wobble   not measured, since the link was too slow to light any column\n"
+  }
+
   text.add("wobble   {describe_angle(wobble.rms, layout)} rms\n")
   text.add("         {describe_angle(wobble.peak_to_peak, layout)} peak to peak\n")
 

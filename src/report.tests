@@ -50,7 +50,7 @@ test "each figure of a run is in its own place, and a late column isn't a missed
 }
 
 test "an arm that's short of its place has a counterclockwise offset" {
-  expect described(Outcome { wobble: wobble_of([-0.25]) })
+  expect described(Outcome { columns_due: 1, columns_on_time: 1, wobble: wobble_of([-0.25]) })
     .ends_with("offset   90.000 degrees (157.08 mm at the rim) counterclockwise\n")
 }
 
