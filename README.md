@@ -27,7 +27,7 @@ tmp/eye.png has the four views: the planet, a change of picture, the clock, and 
              0.669 degrees (1.49 mm at the rim) peak to peak
     offset   0.021 degrees (0.05 mm at the rim) clockwise
 
-Wobble is how far the arm really is from where each column belongs, as that column comes due. It's measured around the mean error, which is the offset. A column is late or missed if it wasn't shifted in time. The link's top speed has no margin: near it, even a perfect motor has a few late columns, and jitter makes many more.
+Wobble is how far the arm really is from where each column belongs, as that column comes due. It's measured around the mean error, which is the offset. A column is late or missed if it wasn't shifted in time. The link's top speed has no margin: near it, even a perfect motor has a few late columns, and jitter makes many more. The wobble doesn't show such columns, so the report ends with a warning if more than a tenth are late or missed. If no column is lit at all, it gives the reason in place of a wobble.
 
 The pictures take turns, for `--hold` each (1s). They're asked for by the clock, so a hold that's shorter than a turn may skip pictures, and some may never be seen. `--persistence` is how long light lingers in the eye (100ms), and `--size` is a view's width in pixels (512). With no `--at`, the view is of the run's end.
 
@@ -81,6 +81,8 @@ These are proved of the firmware on the simulated drivers, which power up lit an
 - Nothing is latched during a shift, and an interrupt never leaves the due column dark if it's fully shifted.
 - No interrupt crashes or hangs.
 
+It's also proved that the report gives no wobble or offset for a run that counted no column as on time or late. That those counts match the lights is only tested.
+
 ### Where the proofs stop
 - They assume that the board calls the firmware at each pulse, at its alarm and at the end of each shift. That the simulation does so is only tested.
 - They start when the firmware does. A real board has to hold the drivers' outputs off until then, as with a pull-up on their enable pin.
@@ -95,4 +97,4 @@ The program stops if a level is too large for its bits, if there's no picture, o
 - That the picture stands still and the right way up. Generated pictures and arms are compared with a plain conversion, the packed bits with a shift register, and the eye's view with the demo's pictures.
 - That the wobble is the real one. It's compared with the rotor's angle at every column that comes due, whether on time, late or missed.
 - That the per-column loop has no division. A script follows its machine code, and is skipped on a machine without x86-64 and binutils.
-- The simulated rotor and sensor, the drawing of the view, the report and the file formats.
+- The simulated rotor and sensor, the drawing of the view, the rest of the report and the file formats.

@@ -162,6 +162,34 @@ test "a link that's too slow to light any column gives no wobble" with scenarios
   })
 }
 
+const steady_figures: Str = """
+  wobble   0.000 degrees (0.00 mm at the rim) rms
+           0.001 degrees (0.00 mm at the rim) peak to peak
+  offset   0.001 degrees (0.00 mm at the rim) clockwise
+
+  """
+
+const link_warning: Str =
+  "warning  more than a tenth of the columns were late or missed, which the wobble doesn't show\n"
+
+test "a link that lights just one column has a warning under its wobble" with scenarios {
+  with_wand(() => {
+    expect report_ending(serial_hz: 2400, end_ms: 410)
+      == "columns  1 on time, 0 late, 47 missed\n{steady_figures}{link_warning}"
+  })
+}
+
+test "exactly a tenth of the columns may be late, with no warning" with scenarios {
+  with_wand(() => {
+    // Each turn's picture is asked for at its pulse, so its first column is late.
+    pictures = "red red red --hold 20ms"
+    expect report_ending(serial_hz: 1_000_000, end_ms: 418, pictures)
+      == "columns  45 on time, 5 late, 0 missed\n{steady_figures}"
+    expect report_ending(serial_hz: 1_000_000, end_ms: 414, pictures)
+      == "columns  44 on time, 5 late, 0 missed\n{steady_figures}{link_warning}"
+  })
+}
+
 test "spin refuses times that make no sense, and won't overwrite the profile" with scenarios {
   with_wand(() => {
     spin = "spin layout motor red"

@@ -48,6 +48,12 @@ pub fn describe_run(outcome: Outcome, layout: Layout, profile: Profile) -> Text 
 
   direction = if wobble.offset < 0.0 { "counterclockwise" } else { "clockwise" }
   text.add("offset   {describe_angle(wobble.offset.abs(), layout)} {direction}\n")
+  if 10 * (outcome.columns_late + missed) > outcome.columns_due {
+    text.add(
+      "warning  more than a tenth of the columns were late or missed, which the wobble doesn't show\n"
+    )
+  }
+
   text
 }
 

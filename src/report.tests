@@ -45,6 +45,7 @@ test "each figure of a run is in its own place, and a late column isn't a missed
     wobble   10.800 degrees (18.85 mm at the rim) rms
              21.600 degrees (37.70 mm at the rim) peak to peak
     offset   14.400 degrees (25.13 mm at the rim) clockwise
+    warning  more than a tenth of the columns were late or missed, which the wobble doesn't show
 
     """
 }
@@ -52,6 +53,22 @@ test "each figure of a run is in its own place, and a late column isn't a missed
 test "an arm that's short of its place has a counterclockwise offset" {
   expect described(Outcome { columns_due: 1, columns_on_time: 1, wobble: wobble_of([-0.25]) })
     .ends_with("offset   90.000 degrees (157.08 mm at the rim) counterclockwise\n")
+}
+
+test "the warning takes over a tenth of the columns, late or missed, and one that was lit" {
+  (on_time, late, missed) = (each(0, 1, 17, 18, 19), each(0..=3), each(0..=3))
+  due = on_time + late + missed
+  report = described(Outcome {
+    columns_due: due,
+    columns_on_time: on_time,
+    columns_late: late,
+    wobble: wobble_of(List.filled(due, 0.0)),
+  })
+
+  was_lit = on_time > 0 or late > 0
+  expect report.contains("degrees") == was_lit
+  expect report.contains("too slow") == (not was_lit and missed > 0)
+  expect report.contains("warning") == (was_lit and on_time < 9 * (late + missed))
 }
 
 test "the link's top speed is rounded down, from a shift that's rounded up" {
