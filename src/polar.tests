@@ -66,6 +66,115 @@ test "one white pixel lights the whole rim, with no notches" {
   expect ring(layout, "P2 1 1 1 1", 0).count(color => color != [255; 3]) == 0
 }
 
+// Returns a black and white square. `is_white` is given each pixel's middle, right and down from
+// the hub.
+fn line_art(side: Int, is_white: fn(F64, F64) -> Bool) -> Picture {
+  var file = copy "P5 {side} {side} 1\n".bytes
+  middle = F64(side - 1) / 2.0
+  for y in 0..side {
+    for x in 0..side {
+      file.push(if is_white(F64(x) - middle, F64(y) - middle) { 1 } else { 0 })
+    }
+  }
+
+  decode(file)
+}
+
+fn reel_of(layout: Layout, picture: Picture) -> Reel {
+  var reel = Reel(layout.format(), layout.columns)
+  add_picture(edit reel, layout, picture)
+  reel
+}
+
+fn level_at(reel: Reel, index: Size, channel: Size) -> F64 {
+  F64(reel.format.level(reel.column(ColumnId { picture: 0, index }), channel))
+}
+
+// A plain version of the average over a ring's part, which is in pixels from the hub and in turns.
+// It follows evenly spaced rays, and cuts each wherever it enters another pixel.
+fn plain_average(picture: Picture, radii: (F64, F64), turns: (F64, F64), rays: Int) -> [F64; 3] {
+  (inner, outer) = radii
+  (hub_x, hub_y) = (F64(picture.width) / 2.0, F64(picture.height) / 2.0)
+  var total = [0.0; 3], total_area = 0.0
+  for ray in 0..rays {
+    radians = tau * (turns.0 + (turns.1 - turns.0) * (F64(ray) + 0.5) / F64(rays))
+    (right, down) = (radians.sin(), -radians.cos())
+    var cuts: List<F64> = [inner, outer]
+    if inner < 0.0 { cuts.push(0.0) }
+    for (hub, slope) in [(hub_x, right), (hub_y, down)] {
+      (from, to) = (pixel_at(hub + inner * slope), pixel_at(hub + outer * slope))
+      for edge in min(from, to) + 1..=max(from, to) { cuts.push((F64(edge) - hub) / slope) }
+    }
+
+    cuts.sort_by(cut => cut)
+    for i in 1..cuts.size {
+      radius = (cuts[i - 1] + cuts[i]) / 2.0
+      area = radius.abs() * (cuts[i] - cuts[i - 1])
+      color = picture.color_at(pixel_at(hub_x + radius * right), pixel_at(hub_y + radius * down))
+      for primary in 0..3 { total[primary] += area * F64(color[primary]) }
+      total_area += area
+    }
+  }
+
+  for edit sum in total { sum /= total_area }
+  total
+}
+
+fn pixel_at(position: F64) -> Int { position.floor().to_int() else panic("it's finite") }
+
+// The demo layout, at 8 bits.
+fn demo_layout() -> Layout {
+  arms: List<Arm> = [
+    Arm { lights: 32, first_mm: 1.0, last_mm: 125.0 },
+    Arm { degrees: 180.0, lights: 32, first_mm: 127.0, last_mm: 3.0 },
+  ]
+
+  Layout { ..layout_of(360, 8, arms), light_mm: 1.6 }
+}
+
+// Returns the true level of a square gray picture for one of the demo's lights, in one column.
+fn demo_level(picture: Picture, light: Size, column: Size) -> F64 {
+  (degrees, mm) = if light < 32 { (0, 1 + 4 * light) } else { (180, 127 - 4 * (light - 32)) }
+  pixels_per_mm = F64(picture.width) / 255.6
+  radii = (pixels_per_mm * (F64(mm) - 0.8), pixels_per_mm * (F64(mm) + 0.8))
+  turns = (F64(degrees + column) / 360.0, F64(degrees + column + 1) / 360.0)
+  255.0 * plain_average(picture, radii, turns, rays: 64)[0]
+}
+
+test "a ring that's one pixel wide is seen all the way round" {
+  picture = line_art(2048, (x, y) => ((x * x + y * y).sqrt() - 809.0).abs() < 0.5)
+  reel = reel_of(demo_layout(), picture)
+  light = 25  // at 101 mm
+  for column in 0..360 {
+    level = level_at(reel, column, 3 * light)
+    expect (level - 20.0).abs() <= 8.0
+    expect (level - demo_level(picture, light, column)).abs() < 2.0
+  }
+}
+
+test "stripes that are one pixel wide are blended, with no wedges" {
+  picture = line_art(1280, (x, _) => pixel_at(x) & 1 == 0)
+  reel = reel_of(demo_layout(), picture)
+  for light in 0..64 {
+    for column in 0..360 {
+      expect (level_at(reel, column, 3 * light) - demo_level(picture, light, column)).abs() < 8.0
+    }
+  }
+}
+
+test "thin rings or spokes that cover a third of a patch light it by a third" {
+  are_rings = each(true, false)
+  picture = line_art(64, (x, y) => {
+    // There's a ring every 4 pixels, or a spoke every eighth of a turn.
+    lines = if are_rings { x.hypot(y) / 4.0 } else { 8.0 * x.atan2(y) / tau }
+    x.hypot(y) > 15.0 and (lines - lines.round()).abs() < 1.0 / 6.0
+  })
+
+  arm = Arm { lights: 2, first_mm: 0.0, last_mm: 24.0 }
+  expect reel_of(Layout { ..layout_of(2, 2, [arm]), light_mm: 16.0 }, picture).bytes
+    == [0x05, 0x40, 0x05, 0x40]
+}
+
 // The rest of this file compares generated kits and pictures with a plain version in floats.
 
 type Few = Int where 1 <= it <= 7
