@@ -178,6 +178,7 @@ test "thin rings or spokes that cover a third of a patch light it by a third" {
 // The rest of this file compares generated kits and pictures with a plain version in floats.
 
 type Few = Int where 1 <= it <= 7
+type Pixels = Int where 1 <= it <= 100
 type ArmDegrees = Int where -360 <= it <= 360
 type Millimeters = Int where 0 <= it <= 40
 
@@ -188,24 +189,11 @@ fn SmallArm.light_places(self) -> List<(F64, F64)> {
   List.filled_by(@lights, light => (F64(@degrees), F64(@first_mm) + F64(light) * spacing))
 }
 
-// Returns the least and the most light that's within a hundredth of a pixel of a point, since
-// rounding may put a point that's on an edge in either pixel.
-fn light_near(picture: Picture, primary: Size, x: F64, y: F64) -> (F64, F64) {
-  var least = 1.0, most = 0.0
-  for (right, down) in [(-0.01, -0.01), (-0.01, 0.01), (0.01, -0.01), (0.01, 0.01)] {
-    column = (x + right).floor().to_int() else panic("it's finite")
-    row = (y + down).floor().to_int() else panic("it's finite")
-    amount = F64(picture.color_at(column, row)[primary])
-    (least, most) = (min(least, amount), max(most, amount))
-  }
-
-  (least, most)
-}
-
-test "each light shows the patch of the picture that it sweeps" (
+test "each light shows the average of the whole patch that it sweeps" (
   arms: [SmallArm; 2],
-  width: Few,
-  height: Few,
+  light_mm: Few,
+  width: Pixels,
+  height: Pixels,
   extra_columns: Few,
   seed: u32,
 ) {
@@ -219,28 +207,23 @@ test "each light shows the patch of the picture that it sweeps" (
     last_mm: F64(arm.last_mm),
   }))
 
+  reel = reel_of(Layout { ..layout, light_mm: F64(light_mm) }, picture)
   places = arms.flat_map(arm => arm.light_places())
-  diameter_mm = 2.0 * (try places.max_by(place => place.1)).1 + 2.0
+  diameter_mm = 2.0 * (try places.max_by(place => place.1)).1 + F64(light_mm)
   pixels_per_mm = F64(if height > width { height } else { width }) / diameter_mm
   for light, (degrees, mm) in places {
-    colors = ring(layout, text, light)
-    for primary in 0..3 {
-      // Dithering carries each column's error on, so it's the totals so far that have to agree.
-      var shown = 0.0, least = 0.0, most = 0.0
-      for column, color in colors {
-        for along in [0.125, 0.375, 0.625, 0.875] {
-          radians = (degrees + 360.0 * (F64(column) + along) / F64(colors.size)).to_radians()
-          for outward_mm in [-0.75, -0.25, 0.25, 0.75] {
-            x = F64(width) / 2.0 + pixels_per_mm * (mm + outward_mm) * radians.sin()
-            y = F64(height) / 2.0 - pixels_per_mm * (mm + outward_mm) * radians.cos()
-            (low, high) = light_near(picture, primary, x, y)
-            least += 255.0 * low / 16.0
-            most += 255.0 * high / 16.0
-          }
-        }
+    inner = pixels_per_mm * (mm - F64(light_mm) / 2.0)
+    radii = (inner, inner + pixels_per_mm * F64(light_mm))
 
-        shown += F64(color[primary])
-        expect least - 1.0 < shown < most + 1.0
+    // Dithering carries up to a level from each column on, so it's the totals so far that have to
+    // agree. Each column may add a quarter of a level, and the plain version's rays as much again.
+    var errors = [0.0; 3]
+    for column in 0..reel.columns {
+      start = degrees / 360.0 + F64(column) / F64(reel.columns)
+      wanted = plain_average(picture, radii, (start, start + 1.0 / F64(reel.columns)), rays: 1440)
+      for primary, edit error in errors {
+        error += level_at(reel, column, 3 * light + primary) - 255.0 * wanted[primary]
+        expect error.abs() < 1.0 + 0.5 * F64(column + 1)
       }
     }
   }
