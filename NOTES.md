@@ -20,6 +20,7 @@ None.
 - An early pulse cuts off the turn's last columns, and they aren't counted as missed. While a pulse is late but not overdue, the last column stays lit.
 - The controller knows only the pulses, and believes any that are steady. One false pulse just before the index can change the picture that much early. A sensor that evenly lost every second pulse would look like half the speed, and only `min_rpm` guards against that.
 - Wobble is measured at every column that comes due, even one that's late or missed, so it judges the forecast and not the link. Whole turns don't count: each error is taken the short way around from where the picture mostly stands.
+- A light's patch is a ring's part, as wide as the light and one column long. It's averaged by area and by amount of light, with black beyond the picture's edges. Whatever lies in the gaps between lights isn't shown.
 - A binary picture may have blanks after its last pixel, unless its first byte of pixels looks like a blank or a comment. So one whose header ends in CR LF is refused, and not read a byte out of step.
 - Pictures are asked for from time 0, whether or not the lights are on, so the first to be seen may not be the first that was named.
 - Over many hours, rounding moves the simulated rotor's speed by a few parts in 100 million. That can take a very slow motor out of the range, if it's held exactly at one end.

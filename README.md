@@ -38,7 +38,7 @@ To write just the columns, as they'd go in the controller's flash:
 The file has each picture's columns in order, with no header. src/packing.stet describes a column's bits. With `-o /dev/stdout`, either command's output can be piped, and its report goes to standard error. The exit code is 2 for bad input, and 3 if the output can't be written.
 
 ## Your own kit
-**Pictures** are PPM or PGM. Each is centered on the hub with its longer side across the disc, and dithered to the lights' levels. Scale a large one down first, to a few pixels for each light's width, or its thin lines will have gaps.
+**Pictures** are PPM or PGM. Each is centered on the hub with its longer side across the disc, and dithered to the lights' levels. Before dithering, a light's level is the average of the whole patch that it sweeps in a column, to within a thousandth of full brightness (about a quarter of a level at 8 bits). So fine detail is blended, however large the picture. A 4096-pixel picture packs on the demo layout in under a second.
 
 **The layout** is JSON, like demo/layout.json. Defaults are in brackets.
 
@@ -95,6 +95,7 @@ The program stops if a level is too large for its bits, if there's no picture, o
 ## What's only tested
 - That the whole simulation keeps the rules. On generated motors, sensor faults and links, the lights are watched from outside and compared with a plain version of the rules.
 - That the picture stands still and the right way up. Generated pictures and arms are compared with a plain conversion, the packed bits with a shift register, and the eye's view with the demo's pictures.
+- That fine detail is blended, and how near the average is. Thin rings, stripes, spokes and generated pictures are compared with a plain version that follows rays through every pixel.
 - That the wobble is the real one. It's compared with the rotor's angle at every column that comes due, whether on time, late or missed.
 - That the per-column loop has no division. A script follows its machine code, and is skipped on a machine without x86-64 and binutils.
 - The simulated rotor and sensor, the drawing of the view, the rest of the report and the file formats.

@@ -3,43 +3,40 @@
 // Angles run clockwise from the top. While column n of N is lit, the rotor goes from n/N to (n+1)/N
 // of a turn past the index. A picture is centered on the hub, with its longer side across the disc.
 import math { tau }
+import ./coverage { Average, Point }
 import ./layout { Layout }
 import ./packing { Reel, channels_per_light }
 import ./picture { Color, Picture }
 
-// Each light's level is the average of this many points each way, over the patch that it sweeps.
-const samples = 4
+// A light's level is the average over the patch that it sweeps in a column. The patch's arcs are
+// drawn as straight chords, which cut off at most this share of it. So the average is out by at
+// most this share of full brightness.
+const max_error = 0.001
 
-// Points are found in fixed point, which is several times as quick as converting floats to indexes.
-const direction_bits = 24
+data Direction { right: F64, down: F64 }
 
-// The fewer pixels a picture has, the more finely each is divided, since it covers more lights.
-fn distance_bits(picture: Picture) -> Int {
-  36 - u32(max(picture.width, picture.height)).bit_width()
-}
-
-data Direction { right: i32, down: i32 }
-
-// Where one light's samples are along its arm, from the hub.
-type Distances = [Int; samples]
+// Where a light's edges are along its arm, in pixels from the hub. `inner` is negative if the light
+// lies across the hub.
+data Edges { inner: F64, outer: F64 }
 
 pub fn add_picture(edit reel: Reel, layout: Layout, picture: Picture) {
   require reel.format == layout.format() and reel.columns == layout.columns
 
-  distances = sample_distances(layout, picture)
+  edges = light_edges(layout, picture)
+  chords = chords_per_column(layout)
   full_level = reel.format.full_level()
   var errors = List.filled_by(reel.format.channels(), starting_error)
+  var directions = List.filled(chords + 1, direction(0.0))
   reel.add_picture((column, edit levels) => {
     var light = 0
     for arm in layout.arms {
-      var directions = [Direction { right: 0, down: 0 }; samples]
-      for sample, edit toward in directions {
+      for chord, edit toward in directions {
         toward =
-          direction(arm.turns() + (F64(column) + sample_offset(sample)) / F64(layout.columns))
+          direction(arm.turns() + (F64(column) + F64(chord) / F64(chords)) / F64(layout.columns))
       }
 
       for _ in 0..arm.lights {
-        for primary, amount in patch_color(picture, directions, distances[light]) {
+        for primary, amount in patch_color(picture, directions, edges[light]) {
           channel = channels_per_light * light + primary
           levels[channel] = dither(amount, full_level, edit errors[channel])
         }
@@ -50,46 +47,64 @@ pub fn add_picture(edit reel: Reel, layout: Layout, picture: Picture) {
   })
 }
 
-fn sample_distances(layout: Layout, picture: Picture) -> List<Distances> {
-  pixels_per_mm = F64(max(picture.width, picture.height)) / (2.0 * layout.radius_mm())
-  layout.arms.flat_map(arm => List.filled_by(arm.lights, light => {
-    var distances: Distances = [0; samples]
-    for sample, edit distance in distances {
-      mm = arm.radius_mm(light) + (sample_offset(sample) - 0.5) * layout.light_mm
-      distance = to_fixed_point(mm * pixels_per_mm, distance_bits(picture))
-    }
+fn pixels_per_mm(layout: Layout, picture: Picture) -> F64 {
+  F64(max(picture.width, picture.height)) / (2.0 * layout.radius_mm())
+}
 
-    distances
+fn light_edges(layout: Layout, picture: Picture) -> List<Edges> {
+  scale = pixels_per_mm(layout, picture)
+  layout.arms.flat_map(arm => List.filled_by(arm.lights, light => Edges {
+    inner: scale * (arm.radius_mm(light) - layout.light_mm / 2.0),
+    outer: scale * (arm.radius_mm(light) + layout.light_mm / 2.0),
   }))
 }
 
-fn sample_offset(sample: Int) -> F64 { (F64(sample) + 0.5) / F64(samples) }
+// A chord across `a` radians cuts off under a²/6 of its sector, and the sector is at most
+// `radius / light_mm` times as large as a light's part of it.
+fn chords_per_column(layout: Layout) -> Int {
+  radians = (6.0 * max_error * min(1.0, layout.light_mm / layout.radius_mm())).sqrt()
+  (tau / F64(layout.columns) / radians).ceil().to_int() else panic("a light has some width")
+}
 
 fn direction(turns: F64) -> Direction {
-  Direction {
-    right: i32(to_fixed_point((tau * turns).sin(), direction_bits)),
-    down: i32(to_fixed_point(-(tau * turns).cos(), direction_bits)),
+  Direction { right: (tau * turns).sin(), down: -(tau * turns).cos() }
+}
+
+// `directions` are those of the chords' ends, in clockwise order.
+fn patch_color(picture: Picture, directions: [Direction], edges: Edges) -> Color {
+  var average = Average()
+  add_band(edit average, picture, directions, max(edges.inner, 0.0), edges.outer)
+  if edges.inner < 0.0 {
+    add_band(edit average, picture, directions, 0.0, edges.inner)
+  }
+
+  average.color()
+}
+
+// Adds what's swept between two distances on the same side of the hub.
+inline fn add_band(
+  edit average: Average,
+  picture: Picture,
+  directions: [Direction],
+  near: F64,
+  far: F64,
+) {
+  for end in 1..directions.size {
+    (from, to) = (directions[end - 1], directions[end])
+    average.add(picture, [
+      point(picture, from, near),
+      point(picture, from, far),
+      point(picture, to, far),
+      point(picture, to, near),
+    ])
   }
 }
 
-fn to_fixed_point(number: F64, bits: Int) -> Int {
-  (number * F64(1 << bits)).round().to_int() else panic("every sample is near the picture")
-}
-
-fn patch_color(picture: Picture, directions: [Direction; samples], distances: Distances) -> Color {
-  point_bits = direction_bits + distance_bits(picture)
-  (hub_x, hub_y) = (picture.width << (point_bits - 1), picture.height << (point_bits - 1))
-  var total: Color = [0.0; 3]
-  for distance in distances {
-    for toward in directions {
-      (x, y) = (hub_x + distance * toward.right, hub_y + distance * toward.down)
-      color = picture.color_at(x >> point_bits, y >> point_bits)
-      for primary in 0..3 { total[primary] += color[primary] }
-    }
+fn point(picture: Picture, toward: Direction, distance: F64) -> Point {
+  Point {
+    x: F64(picture.width) / 2.0 + distance * toward.right,
+    y: F64(picture.height) / 2.0 + distance * toward.down,
   }
-
-  for edit sum in total { sum /= F32(samples * samples) }
-  total
 }
 
 // Returns the nearest level, and carries what was rounded off to the same light's next column,

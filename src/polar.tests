@@ -175,6 +175,26 @@ test "thin rings or spokes that cover a third of a patch light it by a third" {
     == [0x05, 0x40, 0x05, 0x40]
 }
 
+test "the average is within a thousandth, even if all the light is where the chords cut it off" {
+  // Just the outer edge of the light passes over white.
+  picture = line_art(1000, (x, y) => x * x + y * y > 498.0 * 498.0)
+  (radius_mm, light_mm) = each((0.0, 1000.0), (250.0, 500.0), (450.0, 100.0), (498.0, 4.0))
+  arm = Arm { lights: 1, first_mm: radius_mm, last_mm: radius_mm }
+  layout = Layout { ..layout_of(each(2, 7), 8, [arm]), light_mm }
+  (span, chords) = (1.0 / F64(layout.columns), chords_per_column(layout))
+  directions = List.filled_by(chords + 1, end => direction(span * F64(end) / F64(chords)))
+
+  found = patch_color(picture, directions, light_edges(layout, picture)[0])
+  wanted = plain_average(picture, (500.0 - light_mm, 500.0), (0.0, span), rays: 4000)
+  expect (F64(found[0]) - wanted[0]).abs() < 0.001
+}
+
+test "the narrowest lights on the longest arm show plain white, at the hub and at the rim" {
+  arm = Arm { degrees: each(0.0, 33.3), lights: 2, first_mm: 0.0, last_mm: 100_000.0 }
+  layout = Layout { ..layout_of(each(2, 16_384), 8, [arm]), light_mm: 0.01 }
+  expect reel_of(layout, line_art(each(1, 2, 100), (_, _) => true)).bytes.all(byte => byte == 255)
+}
+
 // The rest of this file compares generated kits and pictures with a plain version in floats.
 
 type Few = Int where 1 <= it <= 7
