@@ -40,6 +40,8 @@ The file has each picture's columns in order, with no header. src/packing.stet d
 ## Your own kit
 **Pictures** are PPM or PGM. Each is centered on the hub with its longer side across the disc, and dithered to the lights' levels. Before dithering, a light's level is the average of the whole patch that it sweeps in a column, to within a thousandth of full brightness (about a quarter of a level at 8 bits). So fine detail is blended, however large the picture. A 4096-pixel picture packs on the demo layout in under a second.
 
+There's one limit, which keeps packing to about a minute a picture. A picture is refused as bad input if *lights × a light's width in pixels × (columns + the picture's shorter side)* is over 2 billion. The demo layout with a 4096-pixel picture comes to 7 million. At that size, only lights that overlap many times over can reach the limit.
+
 **The layout** is JSON, like demo/layout.json. Defaults are in brackets.
 
 | Field | Meaning |

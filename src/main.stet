@@ -137,6 +137,12 @@ fn read_reel(layout: Layout, pictures: [cli.File]) -> Reel {
   for file in pictures {
     contents = read(file)
     decoded = picture.decode(contents) catch e { fail Failure.bad_input("{file}: {e.message}") }
+    if not polar.is_practical(layout, decoded) {
+      fail Failure.bad_input(
+        "{file}: it would take too long to average, so scale it down, or use fewer or narrower lights"
+      )
+    }
+
     polar.add_picture(edit reel, layout, decoded)
   }
 

@@ -56,6 +56,23 @@ test "bad input is named, and nothing is written" with scenarios {
   })
 }
 
+test "a picture that would take too long to average is refused" with scenarios {
+  with_wand(() => {
+    write_file(
+      "heap",
+      """
+        \{"columns": 16384, "bits": 1, "serial_hz": 1, "light_mm": 2,
+         "arms": [\{"lights": 4096, "first_mm": 0, "last_mm": 0}]}
+        """,
+    )
+    write_file("wide", "P2 30 1 1 {"1 ".repeat(30)}")
+    expect run_command(each("pack heap wide -o out", "spin heap motor wide -o out")) == refusal(
+      "wide: it would take too long to average, so scale it down, or use fewer or narrower lights"
+    )
+    expect read_file("out") is none
+  })
+}
+
 test "an input is never overwritten" with scenarios {
   with_wand(() => {
     expect run_command("pack layout quarters -o ./quarters")

@@ -13,6 +13,9 @@ import ./picture { Color, Picture }
 // most this share of full brightness.
 const max_error = 0.001
 
+// This much work takes up to about a minute.
+const max_work = 2e9
+
 data Direction { right: F64, down: F64 }
 
 // Where a light's edges are along its arm, in pixels from the hub. `inner` is negative if the light
@@ -45,6 +48,14 @@ pub fn add_picture(edit reel: Reel, layout: Layout, picture: Picture) {
       }
     }
   })
+}
+
+// Whether the picture can be averaged in reasonable time. Each light reads the pixels across its
+// width in every column, and all those of its ring in a turn.
+pub fn is_practical(layout: Layout, picture: Picture) -> Bool {
+  width = layout.light_mm * pixels_per_mm(layout, picture)
+  length = layout.columns + min(picture.width, picture.height)
+  F64(layout.format().lights) * width * F64(length) <= max_work
 }
 
 fn pixels_per_mm(layout: Layout, picture: Picture) -> F64 {

@@ -195,6 +195,14 @@ test "the narrowest lights on the longest arm show plain white, at the hub and a
   expect reel_of(layout, line_art(each(1, 2, 100), (_, _) => true)).bytes.all(byte => byte == 255)
 }
 
+test "the limit is 2 billion, for lights times their width times columns and the shorter side" {
+  // There are 4,000 lights, each 125 pixels wide, and the shorter side is 2 pixels.
+  arms: List<Arm> = [Arm { lights: 4000, first_mm: 0.0, last_mm: 1.0 }]
+  picture = decode("P2 {each("250 2", "2 250")} 1 {"0 ".repeat(500)}")
+  expect is_practical(layout_of(3998, 8, arms), picture)
+  expect not is_practical(layout_of(3999, 8, arms), picture)
+}
+
 // The rest of this file compares generated kits and pictures with a plain version in floats.
 
 type Few = Int where 1 <= it <= 7

@@ -14,6 +14,11 @@ echo '{"speed": [{"at_ms": 0, "rpm": 99000}, {"at_ms": 40, "rpm": 99000}]}' > fa
 grep -q '201,326,592 bytes in all' report
 grep -q '66 turns, 66 pulses' report
 
+# A 4096-pixel picture packs on the demo layout in a few seconds.
+{ echo 'P6 4096 4096 255'; yes stripes | head -c $((3 * 4096 * 4096)); } > large.ppm
+timeout 10 "$PROGRAM" pack "$demo/layout.json" large.ppm -o columns.bin > report
+test "$(wc -c < columns.bin)" -eq 34560
+
 # With this jitter, some turns start with a column that's over within a tick of being lit.
 cat > fine.json <<'END'
 {"columns": 16384, "bits": 1, "serial_hz": 1000000000, "light_mm": 1,
