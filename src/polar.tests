@@ -7,10 +7,15 @@ fn layout_of(columns: Int, bits: Int, take arms: List<Arm>) -> Layout {
   Layout { columns, bits, serial_hz: 1, light_mm: 2.0, arms }
 }
 
+fn reel_of(layout: Layout, picture: Picture) -> Reel {
+  var reel = Reel(layout.format(), layout.columns)
+  add_picture(edit reel, layout, picture)
+  reel
+}
+
 // Returns one light's red, green and blue levels in each column.
 fn ring(layout: Layout, picture: Str, light: Size) -> List<[u8; 3]> {
-  var reel = Reel(layout.format(), layout.columns)
-  add_picture(edit reel, layout, decode(picture))
+  reel = reel_of(layout, decode(picture))
   List.filled_by(layout.columns, index => {
     column = reel.column(ColumnId { picture: 0, index })
     var color = [u8(0); 3]
@@ -78,12 +83,6 @@ fn line_art(side: Int, is_white: fn(F64, F64) -> Bool) -> Picture {
   }
 
   decode(file)
-}
-
-fn reel_of(layout: Layout, picture: Picture) -> Reel {
-  var reel = Reel(layout.format(), layout.columns)
-  add_picture(edit reel, layout, picture)
-  reel
 }
 
 fn level_at(reel: Reel, index: Size, channel: Size) -> F64 {
@@ -203,7 +202,7 @@ test "the limit is 2 billion, for lights times their width times columns and the
   expect not is_practical(layout_of(3999, 8, arms), picture)
 }
 
-// The rest of this file compares generated kits and pictures with a plain version in floats.
+// The rest of this file tries generated kits and pictures.
 
 type Few = Int where 1 <= it <= 7
 type Pixels = Int where 1 <= it <= 100
@@ -275,9 +274,7 @@ test "a picture with few pixels is packed just as an enlargement of it is" (
       for x in 0..scale * width { text.add(" {grays[y / scale * width + x / scale]}") }
     }
 
-    var reel = Reel(layout.format(), layout.columns)
-    add_picture(edit reel, layout, decode(text))
-    reel
+    reel_of(layout, decode(text))
   })
 
   expect packed[0] == packed[1]
