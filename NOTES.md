@@ -26,5 +26,5 @@ None.
 - Over many hours, rounding moves the simulated rotor's speed by a few parts in 100 million. That can take a very slow motor out of the range, if it's held exactly at one end.
 - The rotor starts half a turn from the sensor. The same files and options always give the same results.
 - In the view, a point is as bright as the average of the passes over it. Rings near the hub are no brighter than the rest, as if the lights' currents were trimmed, and where several lights have passed, they are averaged.
-- A run whose lights never come on isn't an error. It reports no wobble, and its view is black.
+- A run whose lights never come on isn't an error, and its view is black. A column counts as lit once it's latched, even if a pulse in the same timer tick puts it out again.
 - `--out` may not name one of the inputs, and is written whole or not at all.
