@@ -12,10 +12,11 @@ pub type Average { light: [F64; 3] = [0.0; 3], area: F64 = 0.0 }
 
 pub fn Average.new() -> Average { Average {} }
 
-// Returns the average of all that was added.
-pub fn Average.color(self) -> Color {
+// Returns the average of all that was added. It isn't rounded to a Color, since the average of two
+// pixels can be just halfway between two of those, and then the least error would choose.
+pub fn Average.amounts(self) -> [F64; 3] {
   scale = 1.0 / @area
-  [F32(scale * @light[0]), F32(scale * @light[1]), F32(scale * @light[2])]
+  [scale * @light[0], scale * @light[1], scale * @light[2]]
 }
 
 // Adds one shape. Whatever lies outside the picture is black.

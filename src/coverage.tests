@@ -10,7 +10,7 @@ fn gray_over(picture: Str, corners: [(F64, F64); 4]) -> F64 {
     Point { x: d.0, y: d.1 },
   ])
 
-  F64(average.color()[0])
+  average.amounts()[0]
 }
 
 // Only the middle pixel is white.
@@ -25,7 +25,7 @@ test "a pixel counts for the area of it that's covered" {
     ([(0.0, 0.0), (3.0, 0.0), (0.0, 3.0), (0.0, 0.0)], 1.0 / 9.0),  // a triangle over half of it
   )
 
-  expect (gray_over(dot, corners) - share).abs() < 1e-6
+  expect (gray_over(dot, corners) - share).abs() < 1e-12
 }
 
 test "beyond each edge of the picture it's black" {

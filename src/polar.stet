@@ -6,7 +6,7 @@ import math { tau }
 import ./coverage { Average, Point }
 import ./layout { Layout }
 import ./packing { Reel, channels_per_light }
-import ./picture { Color, Picture }
+import ./picture { Picture }
 
 // A light's level is the average over the patch that it sweeps in a column. The patch's arcs are
 // drawn as straight chords, which cut off at most this share of it. So the average is out by at
@@ -82,14 +82,14 @@ fn direction(turns: F64) -> Direction {
 }
 
 // `directions` are those of the chords' ends, in clockwise order.
-fn patch_color(picture: Picture, directions: [Direction], edges: Edges) -> Color {
+fn patch_color(picture: Picture, directions: [Direction], edges: Edges) -> [F64; 3] {
   var average = Average()
   add_band(edit average, picture, directions, max(edges.inner, 0.0), edges.outer)
   if edges.inner < 0.0 {
     add_band(edit average, picture, directions, 0.0, edges.inner)
   }
 
-  average.color()
+  average.amounts()
 }
 
 // Adds what's swept between two distances on the same side of the hub.
@@ -120,16 +120,16 @@ fn point(picture: Picture, toward: Direction, distance: F64) -> Point {
 
 // Returns the nearest level, and carries what was rounded off to the same light's next column,
 // where the eye blends it back in.
-fn dither(amount: F32, full_level: u8, edit error: F32) -> u8 {
-  wanted = amount * F32(full_level) + error
+fn dither(amount: F64, full_level: u8, edit error: F64) -> u8 {
+  wanted = amount * F64(full_level) + error
   level = (wanted + 0.5).to_int_clamped(0, full_level)
-  error = wanted - F32(level)
+  error = wanted - F64(level)
   u8(level)
 }
 
 // Neighboring lights start out of step, or an even color would be drawn as spokes. The golden ratio
 // spreads them well. A light's three channels start in step, so that gray stays gray.
-fn starting_error(channel: Int) -> F32 {
+fn starting_error(channel: Int) -> F64 {
   phase = F64(channel / channels_per_light) * 0.618034
-  F32(0.98 * (phase - phase.floor() - 0.5))
+  0.98 * (phase - phase.floor() - 0.5)
 }

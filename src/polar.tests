@@ -185,7 +185,7 @@ test "the average is within a thousandth, even if all the light is where the cho
 
   found = patch_color(picture, directions, light_edges(layout, picture)[0])
   wanted = plain_average(picture, (500.0 - light_mm, 500.0), (0.0, span), rays: 4000)
-  expect (F64(found[0]) - wanted[0]).abs() < 0.001
+  expect (found[0] - wanted[0]).abs() < 0.001
 }
 
 test "the narrowest lights on the longest arm show plain white, at the hub and at the rim" {
@@ -258,12 +258,7 @@ test "each light shows the average of the whole patch that it sweeps" (
 
 type Doublings = Int where 1 <= it <= 4
 
-test "a picture with few pixels is packed just as an enlargement of it is" (
-  width: Few,
-  height: Few,
-  doublings: Doublings,
-  seed: u32,
-) {
+fn expect_packed_as_enlargement(width: Few, height: Few, doublings: Doublings, seed: u32) {
   var rng = random.new(seed)
   grays = List.filled_by(width * height, _ => rng.below(256))
   layout =
@@ -278,6 +273,19 @@ test "a picture with few pixels is packed just as an enlargement of it is" (
   })
 
   expect packed[0] == packed[1]
+}
+
+test "a picture with few pixels is packed just as an enlargement of it is" (
+  width: Few,
+  height: Few,
+  doublings: Doublings,
+  seed: u32,
+) {
+  expect_packed_as_enlargement(width, height, doublings, seed)
+}
+
+test "so is one whose hub light lies evenly across two pixels" {
+  expect_packed_as_enlargement(width: 2, height: 7, doublings: 1, seed: 12)
 }
 
 test "dithering draws an even gray with no spokes and no colors" {
