@@ -12,14 +12,21 @@ None.
 6. The per-column loop never divides. That's all that runs for each column while the wand spins, in the controller and in the simulation around it. Work that's done once a turn may divide, and so may packing the pictures and drawing the view.
 7. Fine detail in my picture is blended, and never dropped or turned into a pattern that I didn't draw.
 8. The report never gives a wobble for a run in which no column was lit.
+9. An ignored pulse changes nothing that I see. It never starts a turn, changes the picture, moves a column or puts off going dark.
 
 ## Other rules
-- A slow, even change of speed counts as steady. After an overdue pulse, the speed has to be steady all over again.
+- A slow, even change of speed counts as steady. After an overdue pulse, the speed has to be steady all over again, unless it's relit.
+- A real pulse's bounces follow its jitter, and a dropout that hides the index hides them too. One that starts just after the index doesn't. False pulses don't bounce.
+- `debounce_us` is counted from the pulse before, even an ignored one, lit or dark. So unbroken chatter counts as silence, and a stray just before the index can hide the real pulse.
+- A stray is a pulse in a painted turn that isn't a bounce, and is too soon to end a steady turn, by `steady_permille` or by `max_rpm`. The count of strays goes on from turn to turn. It starts again after a painted turn with no stray, and whenever painting stops.
+- Any pulse that isn't ignored is believed, and turns are measured between believed pulses. If a real pulse is ignored, it becomes overdue as usual.
+- A relight halves the time between the believed pulses, rounding down to a tick. The half has to be in range and close to the last turn, and `overdue_permille` doesn't judge it. It then counts as the last turn, and is the forecast, with no trend. If the relit turn also ends overdue, there's no relight for it.
+- The report's `run` line counts every pulse, ignored or not. Its `sensor` line is there only if a pulse was ignored or a turn was relit. If the speed was never steady, and more pulses were believed than the rotor made turns, it warns of the sensor.
 - A column is lit only in its own time. If it isn't fully shifted by its start, the lights are dark until it is, and if its time runs out first it's missed. A link that takes two columns' time or more for each shift misses almost all of them, since the firmware doesn't thin out its columns to suit the link.
 - The timer's rounding never counts against the motor. A turn may measure a tick outside the speed range. Even with a tolerance of 0, it may differ from the last by 2 ticks, and its pulse may be 4 ticks (250 ns) late.
 - An early pulse cuts off the turn's last columns, and they aren't counted as missed. While a pulse is late but not overdue, the last column stays lit.
-- The controller knows only the pulses, and believes any that are steady. One false pulse just before the index can change the picture that much early. A sensor that evenly lost every second pulse would look like half the speed, and only `min_rpm` guards against that.
-- Wobble is measured at every column that comes due, even one that's late or missed, so it judges the forecast and not the link. Whole turns don't count: each error is taken the short way around from where the picture mostly stands.
+- The controller knows only the pulses, and believes any that are steady, unless they're bounces. One false pulse just before the index can change the picture that much early. A sensor that evenly lost every second pulse would look like half the speed, and only `min_rpm` guards against that.
+- Wobble is measured at every column that comes due, even one that's late, missed or in a relit turn, so it judges the forecast and not the link. Whole turns don't count: each error is taken the short way around from where the picture mostly stands.
 - A light's patch is a ring's part, as wide as the light and one column long. It's averaged by area and by amount of light, with black beyond the picture's edges. Whatever lies in the gaps between lights isn't shown.
 - A binary picture may have blanks after its last pixel, unless its first byte of pixels looks like a blank or a comment. So one whose header ends in CR LF is refused, and not read a byte out of step.
 - Pictures are asked for from time 0, whether or not the lights are on, so the first to be seen may not be the first that was named.
