@@ -61,6 +61,7 @@ There's one limit, which keeps packing to about a minute a picture. A picture is
 | `speed` | Points of `at_ms` and `rpm`, starting at 0 and joined by straight lines. The run ends at the last, after a day at most |
 | `wander` | Sine waves in the speed, each with a `percent` and an `hz` |
 | `sensor.jitter_us` | Each pulse is late by a random time up to this |
+| `sensor.bounces_us` | Each real pulse is repeated after each of these delays. There may be 16, each 1 to 1,000,000 |
 | `sensor.dropouts`, `.false_pulses_ms` | Times `from_ms` and `to_ms` between which the sensor is blind, and times at which it fires by mistake |
 | `seed` | Chooses the jitter, and where each wave starts |
 

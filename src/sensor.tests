@@ -28,6 +28,34 @@ test "jitter delays pulses by up to its limit" {
   expect delays.size == 500 and delays.min() == 0 and delays.max() == 16
 }
 
+test "each real pulse is repeated after each delay, on top of its jitter" (bounces_us: Bounces) {
+  index_ms = [10, 50, 90]
+  real = pulses_from(Flaws { jitter_us: 300 }, index_ms)
+  bounces = real.flat_map(pulse => bounces_us.map(delay => pulse + 16 * delay))
+  expect pulses_from(Flaws { jitter_us: 300, bounces_us }, index_ms) == (real + bounces).sorted()
+}
+
+test "a dropout hides an index with its bounces and no others, and false pulses don't bounce" {
+  flaws = Flaws {
+    bounces_us: [3000],
+    dropouts: [Dropout { from_ms: 11, to_ms: 21 }],
+    false_pulses_ms: [25],
+  }
+
+  expect pulses_from(flaws, [10, 20, 30]) == [10, 13, 25, 30, 33].map(ms => 16_000 * ms)
+}
+
+fn read_bounces(delays: [Int]) -> Flaws {
+  json.decode_strict<Flaws>("\{\"bounces_us\": {json.encode(delays)}}")
+}
+
+test "there may be 16 bounces, each after 1 to 1,000,000 microseconds" {
+  expect read_bounces(List.filled(16, each(1, 1_000_000))).bounces_us.size == 16
+  for delays in [List.filled(17, 1), [0], [-1], [1_000_001]] {
+    expect read_bounces(delays) fails json.Error { .. }
+  }
+}
+
 test "a long run that loses every second pulse doesn't take long" {
   dropouts = List.filled_by(400_000, i => Dropout { from_ms: 80 * i, to_ms: 80 * i + 40 })
   pulses = pulses_from(Flaws { dropouts }, List.filled_by(800_000, turn => 40 * turn))
