@@ -142,31 +142,50 @@ test "a motor that's never steady gives a black view and no wobble" with scenari
     expect not run_command("spin layout slow red").stdout.contains("\ncolumns")
     result = run_command("spin layout slow red -o out --size 16")
     expect result.exit_code == 0
-    expect result.stdout.ends_with("since the speed was never steady within 600 to 6000 rpm\n")
+
+    // The profile's false pulse makes one more pulse than there are turns.
+    expect result.stdout.ends_with(
+      "since the speed was never steady within 600 to 6000 rpm\n"
+        + "warning  more pulses were believed than there were turns, so the sensor may be to blame\n"
+    )
     expect read_file_bytes("out") == png.encode(view.new_sheet(1, 16))
   })
 }
 
-// Spins one light with ten columns to a turn, at an even speed, and returns the report from its
-// `columns` line on.
-fn report_ending(serial_hz: Int, end_ms: Int, pictures: Str = "red") -> Text {
+// Spins one light with ten columns to a turn, at an even speed. `controller` and `sensor` are the
+// members of those JSON objects.
+fn spin_ten(
+  end_ms: Int,
+  pictures: Str = "red",
+  serial_hz: Int = 1_000_000,
+  controller: Str = "",
+  sensor: Str = "",
+) -> CommandResult {
   write_file(
     "ten",
     """
       \{"columns": 10, "bits": 8, "serial_hz": {serial_hz}, "light_mm": 2,
-       "arms": [\{"lights": 1, "first_mm": 99, "last_mm": 99}]}
+       "arms": [\{"lights": 1, "first_mm": 99, "last_mm": 99}], "controller": \{{controller}}}
       """,
   )
   write_file(
     "even",
     """
-      \{"speed": [\{"at_ms": 0, "rpm": 1500}, \{"at_ms": {end_ms}, "rpm": 1500}]}
+      \{"speed": [\{"at_ms": 0, "rpm": 1500}, \{"at_ms": {end_ms}, "rpm": 1500}],
+       "sensor": \{{sensor}}}
       """,
   )
 
-  result = run_command("spin ten even {pictures}")
+  run_command("spin ten even {pictures}")
+}
+
+fn report_from(heading: Str, result: CommandResult) -> Text {
   expect result.exit_code == 0 and result.stderr == ""
-  result.stdout[(result.stdout.find_bytes("columns  ") else panic("no column came due"))..]
+  result.stdout[(result.stdout.find_bytes("{heading}  ") else panic("the line is missing"))..]
+}
+
+fn report_ending(serial_hz: Int, end_ms: Int, pictures: Str = "red") -> Text {
+  report_from("columns", spin_ten(end_ms, pictures, serial_hz))
 }
 
 test "a link that's too slow to light any column gives no wobble" with scenarios {
@@ -204,6 +223,18 @@ test "exactly a tenth of the columns may be late, with no warning" with scenario
       == "columns  45 on time, 5 late, 0 missed\n{steady_figures}"
     expect report_ending(serial_hz: 1_000_000, end_ms: 414, pictures)
       == "columns  44 on time, 5 late, 0 missed\n{steady_figures}{link_warning}"
+  })
+}
+
+test "a bouncing sensor that keeps the lights off gets the blame" with scenarios {
+  with_wand(() => {
+    expect report_from("run", spin_ten(410, sensor: `"bounces_us": [500]`)) == """
+      run      0.410s, 10 turns, 20 pulses
+               0.000s  dark: waiting for a steady speed
+      wobble   not measured, since the speed was never steady within 600 to 6000 rpm
+      warning  more pulses were believed than there were turns, so the sensor may be to blame
+
+      """
   })
 }
 

@@ -71,6 +71,13 @@ test "the warning takes over a tenth of the columns, late or missed, and one tha
   expect report.contains("warning") == (was_lit and on_time < 9 * (late + missed))
 }
 
+test "the sensor is blamed just if it fired too often and the speed was never steady" {
+  (pulses, was_steady) = (each(9, 10, 11), each(false, true))
+  wobble = wobble_of(List.filled(Int(was_steady), 0.0))
+  report = described(Outcome { turns: 10, pulses, columns_due: Int(was_steady), wobble })
+  expect report.contains("sensor may be to blame") == (pulses == 11 and not was_steady)
+}
+
 test "the link's top speed is rounded down, from a shift that's rounded up" {
   // 48 bits take 1,097.1 ticks, so 1,098, and 1,200 of those fit in a turn at 728.6 rpm.
   layout = kit()
