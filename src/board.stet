@@ -2,6 +2,7 @@
 import ./chain { Chain, SerialHz }
 import ./controller { Controller }
 import ./drivers { Drivers }
+import ./filter { Verdict }
 import ./packing { Reel }
 import ./predictor { Tuning }
 import ./timer { Ticks }
@@ -57,10 +58,18 @@ pub fn Board.wake(edit self, now: Ticks) {
   with Drivers = edit @chain { @controller.on_wake(now) }
 }
 
-pub fn Board.pulse(edit self, now: Ticks) {
+pub fn Board.pulse(edit self, now: Ticks) -> Verdict {
   claim never panics
   claim terminates
-  claim not is_needlessly_dark(old self, self, now)
+  claim result == (old @controller).verdict(now)
+  claim if result is :believed { not is_needlessly_dark(old self, self, now) }
+
+  // An ignored pulse changes nothing that's lit or being shifted, and doesn't move the alarm.
+  claim if result is not :believed {
+    @chain.lit_column() == (old @chain).lit_column()
+      and @chain.busy_until == old @chain.busy_until
+      and @controller.alarm() == (old @controller).alarm()
+  }
 
   @chain.now = now
   with Drivers = edit @chain { @controller.on_pulse(now) }

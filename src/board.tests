@@ -25,7 +25,7 @@ fn Board.wait(edit self, ticks: Int) {
 
 fn Board.pulse_after(edit self, ticks: Int) {
   @wait(ticks)
-  @pulse(@chain.now)
+  _ = @pulse(@chain.now)
 }
 
 // Returns the picture and the column that the lights themselves show.

@@ -1,6 +1,7 @@
 // The wand's firmware. The board calls `new` at power-up, `on_pulse` when the index sensor fires,
 // and `on_wake` when the alarm goes off or a shift ends. A spare call of `on_wake` does no harm.
 import ./drivers { Drivers, Feeder }
+import ./filter { Filter, Verdict }
 import ./packing { ColumnId, Reel }
 import ./predictor { Predictor, Tuning }
 import ./sweep { Sweep, is_too_early, is_too_late }
@@ -15,6 +16,7 @@ pub fn Turn.due(self) -> ColumnId { ColumnId { picture: @picture, index: @sweep.
 pub type Controller {
   pub readonly mode: Mode = :unsteady,
   pub readonly feeder: Feeder,
+  filter: Filter = Filter(),
   predictor: Predictor,
   next_picture: Size = 0,
 }
@@ -34,7 +36,7 @@ pub type Controller {
   claim if @feeder.lit is some(lit) { @mode is :painting(turn) and lit == turn.due() }
 
   // Only a pulse starts a turn or changes its picture, whatever methods are added.
-  claim every method except [on_pulse] {
+  claim every method except [on_pulse, believe] {
     if @mode is :painting(turn) {
       old @mode is :painting(earlier) and turn.picture == earlier.picture
     }
@@ -57,6 +59,7 @@ pub fn Controller.new(take reel: Reel, tuning: Tuning) -> Controller {
   claim Drivers.blank called and Drivers.show never called
   claim result.mode is :unsteady and result.next_picture == 0 and result.feeder.reel == reel
   claim result.predictor.tuning == tuning and result.predictor.pulses.is_empty()
+  claim result.filter == Filter()
 
   Controller { feeder: Feeder(reel), predictor: Predictor(tuning) }
 }
@@ -87,7 +90,28 @@ pub fn Controller.alarm(self) -> Int? {
   if turn.sweep.column_end() is some(end) { min(end, turn.overdue_at) } else { turn.overdue_at }
 }
 
-pub fn Controller.on_pulse(edit self, now: Ticks) {
+// Returns what `on_pulse` would make of a pulse at this time.
+pub fn Controller.verdict(self, now: Ticks) -> Verdict { @filter.verdict(@predictor, now) }
+
+pub fn Controller.on_pulse(edit self, now: Ticks) -> Verdict {
+  claim result == (old self).verdict(now) and @filter.last_heard == now
+  claim (Controller.believe called) == (result is :believed)
+  claim before Controller.believe(_, time) { time == now }
+
+  // An ignored pulse leaves the turn, its forecast, the alarm and the drivers just as they were.
+  claim if result is not :believed {
+    identical(self, Controller { ..old self, filter: @filter })
+      and Drivers.shift never called
+      and Drivers.show never called
+      and Drivers.blank never called
+  }
+
+  verdict = @filter.on_pulse(@predictor, now)
+  if verdict is :believed { @believe(now) }
+  verdict
+}
+
+fn Controller.believe(edit self, now: Ticks) {
   // A turn starts exactly when this pulse shows that the speed is steady, with the chosen picture.
   claim (@mode is :painting(_)) == (@predictor.forecast is not none)
   claim @predictor.pulses == old @predictor.pulses + [now]
@@ -100,7 +124,7 @@ pub fn Controller.on_pulse(edit self, now: Ticks) {
 
   claim if @mode is not :painting(_) { Drivers.blank called and Drivers.show never called }
   claim @is_loading_ahead() and @next_picture == old @next_picture
-  claim @feeder.reel == old @feeder.reel
+  claim @feeder.reel == old @feeder.reel and @filter == old @filter
 
   @predictor.on_pulse(now)
   @mode = match @predictor.forecast {
@@ -125,7 +149,7 @@ pub fn Controller.on_wake(edit self, now: Ticks) {
   }
 
   claim before Feeder.light(_, id) { old @mode is :painting(turn) and id.picture == turn.picture }
-  claim identical(@predictor, old @predictor)
+  claim identical(@predictor, old @predictor) and @filter == old @filter
 
   // The turn goes on until its pulse is overdue, and no longer.
   claim if old @mode is :painting(turn) { (@mode is :painting(_)) == (now < turn.overdue_at) }

@@ -31,6 +31,15 @@ test "a number that's out of range, or a misspelled name, is refused" {
   expect read_layout(two_arms.replace(good, bad)) fails json.Error { .. }
 }
 
+test "the debounce time may be half a turn at the top speed, and no more" {
+  (max_rpm, most) = each((900, 33_333), (6000, 5000), (100_000, 300))
+  layout = two_arms.replace("900", "900, \"max_rpm\": {max_rpm}, \"debounce_us\": TIME")
+  expect read_layout(layout.replace("TIME", "{most}")).controller.debounce_us == most
+  for time in [-1, most + 1, Int.max_value()] {
+    expect read_layout(layout.replace("TIME", "{time}")) fails json.Error { .. }
+  }
+}
+
 test "a layout needs an arm" {
   expect read_layout(
     `{"columns": 2, "bits": 1, "serial_hz": 1, "light_mm": 1, "arms": []}`

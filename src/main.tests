@@ -228,13 +228,36 @@ test "exactly a tenth of the columns may be late, with no warning" with scenario
 
 test "a bouncing sensor that keeps the lights off gets the blame" with scenarios {
   with_wand(() => {
-    expect report_from("run", spin_ten(410, sensor: `"bounces_us": [500]`)) == """
-      run      0.410s, 10 turns, 20 pulses
-               0.000s  dark: waiting for a steady speed
-      wobble   not measured, since the speed was never steady within 600 to 6000 rpm
-      warning  more pulses were believed than there were turns, so the sensor may be to blame
+    controller = each("", `"debounce_us": 500`)
+    expect report_from("run", spin_ten(410, controller: controller, sensor: `"bounces_us": [500]`))
+      == """
+        run      0.410s, 10 turns, 20 pulses
+                 0.000s  dark: waiting for a steady speed
+        wobble   not measured, since the speed was never steady within 600 to 6000 rpm
+        warning  more pulses were believed than there were turns, so the sensor may be to blame
 
+        """
+  })
+}
+
+test "a bouncing sensor is painted once it's debounced" with scenarios {
+  with_wand(() => {
+    result =
+      spin_ten(410, controller: `"debounce_us": 500`, sensor: `"bounces_us": [400, 800, 1200]`)
+    expect report_from("run", result) == """
+      run      0.410s, 10 turns, 40 pulses
+               0.000s  dark: waiting for a steady speed
+               0.220s  picture 1
+      columns  48 on time, 0 late, 0 missed
+      {steady_figures}
       """
+  })
+}
+
+test "a debounce time of over half a turn is refused by name" with scenarios {
+  with_wand(() => {
+    expect spin_ten(410, controller: `"debounce_us": 5001`)
+      == refusal(`ten: "controller": debounce_us is more than half a turn at max_rpm`)
   })
 }
 

@@ -1,5 +1,5 @@
-// Decides from the index pulses whether the speed is steady, and forecasts the turn that each pulse
-// starts. It runs once a turn, so it may divide.
+// Decides from the believed pulses whether the speed is steady, and forecasts the turn that each
+// one starts. It runs once a turn, so it may divide.
 must not panic
 
 import json { Json }
@@ -16,6 +16,7 @@ const longest_turn = ticks_per_minute / slowest_rpm + rounding
 pub type Rpm = Int where slowest_rpm <= it <= 100_000
 pub type SteadyTurns = Int where 1 <= it <= 1000
 pub type Percent = Int where 0 <= it <= 100
+pub type Microseconds = Int where it >= 0
 
 // Thousandths of a turn's length. With at most a quarter, one lost pulse is always noticed.
 pub type Permille = Int where 0 <= it <= 250
@@ -27,7 +28,10 @@ pub data Tuning is Json {
   steady_permille: Permille = 20,   // how far a steady turn may differ from the one before
   overdue_permille: Permille = 20,  // how late a pulse may be
   trend_percent: Percent = 100,     // how much of the last change in length is expected again
-} where min_rpm <= max_rpm, "min_rpm is above max_rpm"
+  debounce_us: Microseconds = 0,    // a pulse that comes sooner after the one before is a bounce
+}
+  where min_rpm <= max_rpm, "min_rpm is above max_rpm",
+    debounce_us <= 30_000_000 / max_rpm, "debounce_us is more than half a turn at max_rpm"
 
 type Period = Int where 1 <= it <= longest_turn
 

@@ -32,7 +32,7 @@ pub fn describe_run(outcome: Outcome, layout: Layout, profile: Profile) -> Text 
   wobble = outcome.wobble.summary() else {
     range = "{layout.controller.min_rpm} to {layout.controller.max_rpm} rpm"
     text.add("wobble   not measured, since the speed was never steady within {range}\n")
-    if outcome.pulses > outcome.turns {
+    if outcome.believed_pulses() > outcome.turns {
       text.add(
         "warning  more pulses were believed than there were turns, so the sensor may be to blame\n"
       )

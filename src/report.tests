@@ -71,11 +71,18 @@ test "the warning takes over a tenth of the columns, late or missed, and one tha
   expect report.contains("warning") == (was_lit and on_time < 9 * (late + missed))
 }
 
-test "the sensor is blamed just if it fired too often and the speed was never steady" {
-  (pulses, was_steady) = (each(9, 10, 11), each(false, true))
+test "the sensor is blamed just if too many pulses were believed and the speed was never steady" {
+  (believed, was_steady) = (each(9, 10, 11), each(false, true))
   wobble = wobble_of(List.filled(Int(was_steady), 0.0))
-  report = described(Outcome { turns: 10, pulses, columns_due: Int(was_steady), wobble })
-  expect report.contains("sensor may be to blame") == (pulses == 11 and not was_steady)
+  report = described(Outcome {
+    turns: 10,
+    pulses: believed + 5,
+    bounces_ignored: 5,
+    columns_due: Int(was_steady),
+    wobble,
+  })
+
+  expect report.contains("sensor may be to blame") == (believed == 11 and not was_steady)
 }
 
 test "the link's top speed is rounded down, from a shift that's rounded up" {

@@ -19,12 +19,15 @@ pub data Event { at: Ticks, state: State }
 pub data Outcome {
   events: List<Event> = [],  // each change of state, from `unsteady` at the start
   turns: Int = 0,
-  pulses: Int = 0,
+  pulses: Int = 0,  // whether or not they were ignored
+  bounces_ignored: Int = 0,
   columns_due: Int = 0,
   columns_on_time: Int = 0,
   columns_late: Int = 0,
   wobble: Wobble = Wobble(),
 }
+
+pub fn Outcome.believed_pulses(self) -> Int { @pulses - @bounces_ignored }
 
 const no_limit = 1 << 60
 
@@ -74,7 +77,7 @@ pub fn run(
   rig.outcome
 }
 
-// This is the per-column loop. Only `deliver_pulse`, which runs once a turn, may divide.
+// This is the per-column loop. Only `deliver_pulse`, which runs for each pulse, may divide.
 // test/no-division.py looks for both by name.
 fn Rig.run_columns(edit self, step: Step, watch: fn(Span)) {
   var now = step.start, angle = step.start_angle
@@ -87,7 +90,16 @@ fn Rig.run_columns(edit self, step: Step, watch: fn(Span)) {
 
     while @sensor.next_pulse() == now { @deliver_pulse(now, angle) }
 
-    end = min(min(step.end, @next_wake), min(@next_request, @sensor.next_pulse() else no_limit))
+    // An ignored pulse doesn't even end a span, which could change how the view is rounded.
+    var end = min(step.end, min(@next_wake, @next_request))
+    while @sensor.next_pulse() is some(at) and at < end {
+      if @board.controller.verdict(at) is :believed {
+        end = at
+      } else {
+        @deliver_pulse(at, step.angle_at(at))
+      }
+    }
+
     if end == now { continue }  // A turn's first column can be too short to last a tick.
     end_angle = step.angle_at(end)
     watch(Span {
@@ -116,10 +128,14 @@ fn Rig.request_next_picture(edit self) {
 
 fn Rig.deliver_pulse(edit self, now: Ticks, angle: F64) {
   @sensor.remove_pulse()
-  @board.pulse(now)
   @outcome.pulses += 1
-  @columns_begun = 0
-  @observe(now, angle)
+  match @board.pulse(now) {
+    :bounce => @outcome.bounces_ignored += 1
+    :believed => {
+      @columns_begun = 0
+      @observe(now, angle)
+    }
+  }
 }
 
 // Takes note of what an interrupt has changed.
