@@ -54,6 +54,7 @@ There's one limit, which keeps packing to about a minute a picture. A picture is
 | `controller.overdue_permille` | How late a pulse may be, in thousandths of the forecast turn (20) |
 | `controller.trend_percent` | How much of the last change in a turn's length is expected again (100). Less follows the motor worse, but is less shaken by jitter |
 | `controller.debounce_us` | A pulse that comes less than this after the one before is ignored as a bounce (0). It may be up to half a turn at `max_rpm` |
+| `controller.max_strays` | How many pulses that come too soon in a painted turn are ignored as strays, 0 to 100 (0). The next is believed, and puts the lights out |
 
 **The motor profile** is JSON, like demo/motor.json. Only `speed` is required.
 

@@ -1,4 +1,4 @@
-import ./predictor { Tuning }
+import ./predictor { Strays, Tuning }
 
 const turn = 640_000  // 1,500 rpm
 
@@ -29,6 +29,46 @@ test "unbroken chatter counts as silence" {
 
 test "the first pulse is believed, even at power-up" {
   expect verdicts(Tuning { debounce_us: 500 }, [0], even_pulses: 0) == [:believed]
+}
+
+test "a stray is too soon for a steady turn, by its change in length or by the top speed" {
+  (max_rpm, shortest) = each((6000, turn - 12_800), (1500, turn - 1))
+  tuning = Tuning { max_rpm, max_strays: 1 }
+  expect verdicts(tuning, [each(0, shortest - 1)]) == [:stray]
+  expect verdicts(tuning, [each(shortest, turn + 12_801)]) == [:believed]
+}
+
+test "there are no strays in the dark" {
+  expect verdicts(Tuning { max_strays: 1 }, [turn / 2], each(1..6)) == [:believed]
+
+  // After a turn that's 2% shorter, a pulse is overdue a little before it could end a steady one.
+  tuning = Tuning { max_strays: 1, overdue_permille: 0 }
+  expect verdicts(tuning, [627_200, 614_404]) == [:believed, :stray]
+  expect verdicts(tuning, [627_200, 614_405]) == [:believed, :believed]
+}
+
+test "a bounce isn't a stray, and a stray can make a bounce of the real pulse" {
+  tuning = Tuning { debounce_us: 5000, max_strays: 1 }
+  expect verdicts(tuning, [100, turn - 20_100, 20_000]) == [:bounce, :stray, :bounce]
+}
+
+test "a doubled speed is believed after that many strays" (max_strays: Strays) {
+  found = verdicts(Tuning { max_strays }, List.filled(2 * max_strays + 20, turn / 2))
+  for i, verdict in found {
+    expect (verdict is :stray) == (i % 2 == 0 and i < 2 * max_strays)
+  }
+}
+
+test "the count starts again after a painted turn with no stray, and whenever painting stops" {
+  noisy_turn: List<Int> = [turn / 2, turn / 2]
+  between = each(
+    noisy_turn + [turn],
+    noisy_turn + noisy_turn + List.filled(5, turn),
+    [turn / 2, turn] + List.filled(5, turn),
+  )
+
+  expect verdicts(Tuning { max_strays: 1 }, between + noisy_turn + noisy_turn).last_items(4)
+    == [:stray, :believed, :believed, :believed]
 }
 
 test "by default, every pulse is believed" (gaps: List<u16>) {

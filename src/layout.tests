@@ -25,6 +25,8 @@ test "a number that's out of range, or a misspelled name, is refused" {
     (`"lights": 3`, `"lights": 4095`),
     (`"first_mm": 10`, `"first_mm": -1`),
     (`"min_rpm": 900`, `"min_rpm": 9000`),
+    (`"min_rpm": 900`, `"max_strays": 101`),
+    (`"min_rpm": 900`, `"max_strays": -1`),
     (`"degrees"`, `"angle"`),
   )
 

@@ -261,6 +261,41 @@ test "a debounce time of over half a turn is refused by name" with scenarios {
   })
 }
 
+test "strays don't put the lights out, or bring the next picture early" with scenarios {
+  with_wand(() => {
+    result = spin_ten(
+      410,
+      "red red --hold 250ms",
+      controller: `"max_strays": 2`,
+      sensor: `"false_pulses_ms": [253, 271, 351]`,
+    )
+    expect report_from("run", result) == """
+      run      0.410s, 10 turns, 13 pulses
+               0.000s  dark: waiting for a steady speed
+               0.220s  picture 1
+               0.260s  picture 2
+      columns  48 on time, 0 late, 0 missed
+      {steady_figures}
+      """
+  })
+}
+
+test "one stray too many puts the lights out, though each was in its own turn" with scenarios {
+  with_wand(() => {
+    result =
+      spin_ten(570, controller: `"max_strays": 2`, sensor: `"false_pulses_ms": [253, 271, 311]`)
+    expect report_from("run", result) == """
+      run      0.570s, 14 turns, 17 pulses
+               0.000s  dark: waiting for a steady speed
+               0.220s  picture 1
+               0.311s  dark: waiting for a steady speed
+               0.540s  picture 1
+      columns  31 on time, 0 late, 0 missed
+      {steady_figures}
+      """
+  })
+}
+
 test "spin refuses times that make no sense, and won't overwrite the profile" with scenarios {
   with_wand(() => {
     spin = "spin layout motor red"

@@ -1,5 +1,5 @@
 // Decides from the believed pulses whether the speed is steady, and forecasts the turn that each
-// one starts. It runs once a turn, so it may divide.
+// one starts. `on_pulse` runs once a turn, so it may divide.
 must not panic
 
 import json { Json }
@@ -16,6 +16,7 @@ const longest_turn = ticks_per_minute / slowest_rpm + rounding
 pub type Rpm = Int where slowest_rpm <= it <= 100_000
 pub type SteadyTurns = Int where 1 <= it <= 1000
 pub type Percent = Int where 0 <= it <= 100
+pub type Strays = Int where 0 <= it <= 100
 pub type Microseconds = Int where it >= 0
 
 // Thousandths of a turn's length. With at most a quarter, one lost pulse is always noticed.
@@ -29,6 +30,7 @@ pub data Tuning is Json {
   overdue_permille: Permille = 20,  // how late a pulse may be
   trend_percent: Percent = 100,     // how much of the last change in length is expected again
   debounce_us: Microseconds = 0,    // a pulse that comes sooner after the one before is a bounce
+  max_strays: Strays = 0,           // how many pulses that come too soon may be ignored
 }
   where min_rpm <= max_rpm, "min_rpm is above max_rpm",
     debounce_us <= 30_000_000 / max_rpm, "debounce_us is more than half a turn at max_rpm"
@@ -191,6 +193,32 @@ pub proof fn an_even_motor_is_forecast(predictor: Predictor, period: Int) {
 
 pub fn Predictor.new(tuning: Tuning) -> Predictor { Predictor { tuning } }
 
+// Whether the turn that was forecast is still being painted.
+pub fn Predictor.is_expecting(self, now: Ticks) -> Bool {
+  claim result == (@forecast is some(forecast) and now < forecast.overdue_at)
+
+  @forecast is some(forecast) and now < forecast.overdue_at
+}
+
+// Whether a pulse now would come in a painted turn, and too soon to end a steady one.
+pub fn Predictor.is_too_soon(self, now: Ticks) -> Bool {
+  claim {
+    earlier = turn_before(@pulses, @pulses.size - 1)
+    result
+      == (@forecast is some(forecast)
+        and now < forecast.overdue_at
+        and now - forecast.start < earlier
+        and not is_steady(@tuning, earlier, now - forecast.start))
+  }
+
+  @is_expecting(now)
+    and @last_pulse is some(last)
+    and @last_period is some(earlier)
+    and now - last < earlier
+    and not (period_in_range(@tuning, now - last) is some(later)
+      and is_close(@tuning, earlier, later))
+}
+
 pub fn Predictor.on_pulse(edit self, now: Ticks) {
   claim @pulses == old @pulses + [now] and @last_pulse == now and @tuning == old @tuning
 
@@ -239,7 +267,8 @@ fn period_in_range(tuning: Tuning, ticks: Int) -> Period? {
 }
 
 fn is_close(tuning: Tuning, earlier: Period, later: Period) -> Bool {
-  (later - earlier).abs() <= max(earlier * tuning.steady_permille / 1000, 2 * rounding)
+  change = (later - earlier).abs()
+  1000 * change <= earlier * tuning.steady_permille or change <= 2 * rounding
 }
 
 fn extrapolate(tuning: Tuning, now: Ticks, earlier: Period, later: Period) -> Forecast {

@@ -77,7 +77,8 @@ test "the sensor is blamed just if too many pulses were believed and the speed w
   report = described(Outcome {
     turns: 10,
     pulses: believed + 5,
-    bounces_ignored: 5,
+    bounces_ignored: 3,
+    strays_ignored: 2,
     columns_due: Int(was_steady),
     wobble,
   })

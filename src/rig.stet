@@ -21,13 +21,14 @@ pub data Outcome {
   turns: Int = 0,
   pulses: Int = 0,  // whether or not they were ignored
   bounces_ignored: Int = 0,
+  strays_ignored: Int = 0,
   columns_due: Int = 0,
   columns_on_time: Int = 0,
   columns_late: Int = 0,
   wobble: Wobble = Wobble(),
 }
 
-pub fn Outcome.believed_pulses(self) -> Int { @pulses - @bounces_ignored }
+pub fn Outcome.believed_pulses(self) -> Int { @pulses - @bounces_ignored - @strays_ignored }
 
 const no_limit = 1 << 60
 
@@ -131,6 +132,7 @@ fn Rig.deliver_pulse(edit self, now: Ticks, angle: F64) {
   @outcome.pulses += 1
   match @board.pulse(now) {
     :bounce => @outcome.bounces_ignored += 1
+    :stray => @outcome.strays_ignored += 1
     :believed => {
       @columns_begun = 0
       @observe(now, angle)
