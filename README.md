@@ -55,6 +55,7 @@ There's one limit, which keeps packing to about a minute a picture. A picture is
 | `controller.trend_percent` | How much of the last change in a turn's length is expected again (100). Less follows the motor worse, but is less shaken by jitter |
 | `controller.debounce_us` | A pulse that comes less than this after the one before is ignored as a bounce (0). It may be up to half a turn at `max_rpm` |
 | `controller.max_strays` | How many pulses that come too soon in a painted turn are ignored as strays, 0 to 100 (0). The next is believed, and puts the lights out |
+| `controller.relight` | If true, the pulse after a lost one starts a painted turn at once, as long as half of the gap would have been a steady turn (false). It never does so twice running |
 
 **The motor profile** is JSON, like demo/motor.json. Only `speed` is required.
 

@@ -3,7 +3,7 @@
 import ./drivers { Drivers, Feeder }
 import ./filter { Filter, Verdict }
 import ./packing { ColumnId, Reel }
-import ./predictor { Predictor, Tuning }
+import ./predictor { Predictor, Pulse, Tuning }
 import ./sweep { Sweep, is_too_early, is_too_late }
 import ./timer { Ticks }
 
@@ -112,9 +112,11 @@ pub fn Controller.on_pulse(edit self, now: Ticks) -> Verdict {
 }
 
 fn Controller.believe(edit self, now: Ticks) {
-  // A turn starts exactly when this pulse shows that the speed is steady, with the chosen picture.
+  // A turn starts exactly when this pulse shows that the speed is steady, or relights, and it has
+  // the chosen picture.
   claim (@mode is :painting(_)) == (@predictor.forecast is not none)
-  claim @predictor.pulses == old @predictor.pulses + [now]
+  claim @predictor.pulses
+    == old @predictor.pulses + [Pulse { at: now, is_relight: @predictor.is_relit }]
   claim @predictor.tuning == old @predictor.tuning
   claim if @predictor.forecast is some(forecast) { forecast.start == now }
   claim before Feeder.light(_, id) { id == ColumnId { picture: old @next_picture, index: 0 } }

@@ -71,6 +71,12 @@ test "the count starts again after a painted turn with no stray, and whenever pa
     == [:stray, :believed, :believed, :believed]
 }
 
+test "the count starts again at a relight" {
+  gaps = [turn / 2, 3 * turn / 2, turn / 2, turn / 4]
+  expect verdicts(Tuning { max_strays: 1, relight: true }, gaps)
+    == [:stray, :believed, :stray, :believed]
+}
+
 test "by default, every pulse is believed" (gaps: List<u16>) {
   expect verdicts(Tuning {}, gaps.map(gap => Int(gap))).all(verdict => verdict is :believed)
 }

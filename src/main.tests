@@ -296,6 +296,69 @@ test "one stray too many puts the lights out, though each was in its own turn" w
   })
 }
 
+// Returns a sensor's `dropouts`, which hide the indexes at these times.
+fn losing(index_ms: [Int]) -> Text {
+  dropouts = index_ms.map(at => "\{\"from_ms\": {at - 10}, \"to_ms\": {at + 10}}")
+  "\"dropouts\": [{dropouts.join(", ")}]"
+}
+
+test "one lost pulse is relit with the picture now asked for, but not two in a row" with scenarios {
+  with_wand(() => {
+    result = spin_ten(530, "red red --hold 315ms", controller: `"relight": true`, sensor: losing([
+      300, 420, 460,
+    ]))
+    expect report_from("run", result) == """
+      run      0.530s, 13 turns, 10 pulses
+               0.000s  dark: waiting for a steady speed
+               0.220s  picture 1
+               0.301s  dark: a pulse is overdue
+               0.340s  picture 2
+               0.421s  dark: a pulse is overdue
+               0.500s  dark: waiting for a steady speed
+      columns  40 on time, 0 late, 0 missed
+      {steady_figures}
+      """
+  })
+}
+
+test "a relit turn that loses its pulse too has to wait for a steady speed" with scenarios {
+  with_wand(() => {
+    result = spin_ten(650, controller: `"relight": true`, sensor: losing([300, 380]))
+    expect report_from("run", result) == """
+      run      0.650s, 16 turns, 14 pulses
+               0.000s  dark: waiting for a steady speed
+               0.220s  picture 1
+               0.301s  dark: a pulse is overdue
+               0.340s  picture 1
+               0.381s  dark: a pulse is overdue
+               0.420s  dark: waiting for a steady speed
+               0.620s  picture 1
+      columns  38 on time, 0 late, 0 missed
+      {steady_figures}
+      """
+  })
+}
+
+test "chatter that hides the index doesn't put off going dark, and is relit" with scenarios {
+  with_wand(() => {
+    chatter = List.filled_by(16, i => 267 + 4 * i)
+    result = spin_ten(
+      410,
+      controller: `"debounce_us": 5000, "max_strays": 1, "relight": true`,
+      sensor: "\"false_pulses_ms\": {json.encode(chatter)}",
+    )
+    expect report_from("run", result) == """
+      run      0.410s, 10 turns, 26 pulses
+               0.000s  dark: waiting for a steady speed
+               0.220s  picture 1
+               0.301s  dark: a pulse is overdue
+               0.340s  picture 1
+      columns  38 on time, 0 late, 0 missed
+      {steady_figures}
+      """
+  })
+}
+
 test "spin refuses times that make no sense, and won't overwrite the profile" with scenarios {
   with_wand(() => {
     spin = "spin layout motor red"

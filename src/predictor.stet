@@ -31,6 +31,7 @@ pub data Tuning is Json {
   trend_percent: Percent = 100,     // how much of the last change in length is expected again
   debounce_us: Microseconds = 0,    // a pulse that comes sooner after the one before is a bounce
   max_strays: Strays = 0,           // how many pulses that come too soon may be ignored
+  relight: Bool = false,            // whether the pulse after a lost one may start a painted turn
 }
   where min_rpm <= max_rpm, "min_rpm is above max_rpm",
     debounce_us <= 30_000_000 / max_rpm, "debounce_us is more than half a turn at max_rpm"
@@ -44,13 +45,17 @@ pub data Forecast {
   overdue_at: Int,  // the first tick at which the next pulse is too late
 } where 1 <= period <= 2 * longest_turn and -period <= 2 * trend <= period
 
+// A believed pulse, and whether it started a painted turn by a relight.
+pub data Pulse { at: Int, is_relight: Bool }
+
 pub type Predictor {
   pub readonly tuning: Tuning,
   pub readonly forecast: Forecast? = none,  // This is none unless the speed is steady.
   last_pulse: Ticks? = none,
   last_period: Period? = none,  // This is none if the last turn was outside the speed range.
-  steady_turns: Size = 0,       // It stops counting once there are enough.
-  pub readonly pulses: ProofOnly<List<Int>> = proof_only([]),
+  steady_turns: Size = 0,  // It stops counting once there are enough.
+  pub readonly is_relit: Bool = false,  // whether the last pulse was a relight
+  pub readonly pulses: ProofOnly<List<Pulse>> = proof_only([]),
 }
   // There's a forecast only after enough steady turns, and it's for the turn now under way.
   claim @steady_turns <= @tuning.steady_turns
@@ -61,15 +66,29 @@ pub type Predictor {
   claim @steady_turns == 0 or (@pulses.size >= @steady_turns + 2 and @last_period is not none)
   claim every i in 2..@pulses.size {
     if i >= @pulses.size - @steady_turns {
-      is_steady(@tuning, @pulses[i - 1] - @pulses[i - 2], @pulses[i] - @pulses[i - 1])
+      is_steady(@tuning, turn_before(@pulses, i - 1), turn_before(@pulses, i))
     }
   }
 
-  claim if @last_pulse is some(last) { @pulses.size >= 1 and last == @pulses[@pulses.size - 1] }
+  // A relight has to be allowed, never follows another, and takes a half that was a steady turn.
+  claim if @is_relit { @forecast is not none }
+  claim every i in 0..@pulses.size {
+    if @pulses[i].is_relight {
+      @tuning.relight
+        and i >= 2
+        and not @pulses[i - 1].is_relight
+        and is_steady(@tuning, turn_before(@pulses, i - 1), turn_before(@pulses, i))
+    }
+  }
+
+  claim if @last_pulse is some(last) {
+    @pulses.size >= 1 and @pulses[@pulses.size - 1] == Pulse { at: last, is_relight: @is_relit }
+  }
+
   claim if @last_period is some(period) {
     @pulses.size >= 2
       and @last_pulse is not none
-      and period == @pulses[@pulses.size - 1] - @pulses[@pulses.size - 2]
+      and period == turn_before(@pulses, @pulses.size - 1)
       and is_in_range(@tuning, period)
   }
 
@@ -88,13 +107,27 @@ pub type Predictor {
     is_forecast(
       forecast,
       @tuning,
-      turn_before(@pulses, @pulses.size - 2),
+      trend_base(@pulses, @pulses.size - 1),
       turn_before(@pulses, @pulses.size - 1),
     )
   }
 
-spec fn turn_before(pulses: [Int], i: Int) -> Int {
-  if 1 <= i < pulses.size { pulses[i] - pulses[i - 1] } else { 0 }
+spec fn gap_before(pulses: [Pulse], i: Int) -> Int {
+  if 1 <= i < pulses.size { pulses[i].at - pulses[i - 1].at } else { 0 }
+}
+
+spec fn is_relight(pulses: [Pulse], i: Int) -> Bool {
+  0 <= i < pulses.size and pulses[i].is_relight
+}
+
+// At a relight, half of the gap counts as the last turn.
+spec fn turn_before(pulses: [Pulse], i: Int) -> Int {
+  if is_relight(pulses, i) { gap_before(pulses, i) / 2 } else { gap_before(pulses, i) }
+}
+
+// The turn from which the trend is measured at a pulse. A relight has no trend.
+spec fn trend_base(pulses: [Pulse], i: Int) -> Int {
+  if is_relight(pulses, i) { turn_before(pulses, i) } else { turn_before(pulses, i - 1) }
 }
 
 spec fn is_in_range(tuning: Tuning, period: Int) -> Bool {
@@ -126,8 +159,8 @@ spec fn is_forecast(forecast: Forecast, tuning: Tuning, earlier: Int, later: Int
 }
 
 // Whether a pulse ends a steady turn, and comes in time by the two turns before that one.
-spec fn is_good_pulse(tuning: Tuning, pulses: [Int], i: Int) -> Bool {
-  expected = expected_turn(tuning, turn_before(pulses, i - 2), turn_before(pulses, i - 1))
+spec fn is_good_pulse(tuning: Tuning, pulses: [Pulse], i: Int) -> Bool {
+  expected = expected_turn(tuning, trend_base(pulses, i - 1), turn_before(pulses, i - 1))
   is_steady(tuning, turn_before(pulses, i - 1), turn_before(pulses, i))
     and (i < 3 or not is_overdue(tuning, expected, turn_before(pulses, i)))
 }
@@ -153,16 +186,16 @@ pub proof fn a_settled_motor_is_forecast(predictor: Predictor, turns: Int, ticks
   require turns >= 1 and pulses.size >= tuning.steady_turns + 2
   require tuning.min_rpm * ticks <= turns * ticks_per_minute <= tuning.max_rpm * ticks
   require every i in max(1, pulses.size - tuning.steady_turns - 2)..pulses.size {
-    (turn_before(pulses, i) * turns - ticks).abs() <= turns
+    (gap_before(pulses, i) * turns - ticks).abs() <= turns
   }
 
   claim predictor.forecast is not none
 
   prove every i in max(1, pulses.size - tuning.steady_turns - 2)..pulses.size {
-    is_in_range(tuning, turn_before(pulses, i))
-      and (turn_before(pulses, i) - ticks / turns).abs() <= 1
+    is_in_range(tuning, gap_before(pulses, i))
+      and (gap_before(pulses, i) - ticks / turns).abs() <= 1
   } by {
-    a_rounded_turn_is_in_range(tuning, turns, ticks, turn_before(pulses, i))
+    a_rounded_turn_is_in_range(tuning, turns, ticks, gap_before(pulses, i))
   }
 
   good_pulses_bring_a_forecast(predictor)
@@ -182,7 +215,7 @@ pub proof fn an_even_motor_is_forecast(predictor: Predictor, period: Int) {
 
   require is_in_range(tuning, period) and pulses.size >= tuning.steady_turns + 2
   require every i in max(1, pulses.size - tuning.steady_turns - 2)..pulses.size {
-    turn_before(pulses, i) == period
+    gap_before(pulses, i) == period
   }
 
   claim predictor.forecast is some(forecast)
@@ -220,13 +253,29 @@ pub fn Predictor.is_too_soon(self, now: Ticks) -> Bool {
 }
 
 pub fn Predictor.on_pulse(edit self, now: Ticks) {
-  claim @pulses == old @pulses + [now] and @last_pulse == now and @tuning == old @tuning
+  claim @pulses == old @pulses + [Pulse { at: now, is_relight: @is_relit }]
+  claim @last_pulse == now and @tuning == old @tuning
 
-  // A pulse that was overdue never brings a forecast.
-  claim if old @forecast is some(expected) and now >= expected.overdue_at { @forecast is none }
+  // A pulse that was overdue brings a forecast only by a relight.
+  claim if old @forecast is some(expected) and now >= expected.overdue_at {
+    (@forecast is not none) == @is_relit
+  }
 
-  // A steady turn counts unless its pulse was overdue, and any other starts the count again.
-  claim {
+  // That's when the setting is on, the overdue turn wasn't itself relit, and half of the time since
+  // its pulse would have been a steady turn. The half is then the forecast.
+  claim @is_relit
+    == (old @forecast is some(expected)
+      and now >= expected.overdue_at
+      and @tuning.relight
+      and not old @is_relit
+      and is_steady(@tuning, turn_before(@pulses, @pulses.size - 2), (now - expected.start) / 2))
+  claim if @is_relit and old @last_pulse is some(last) {
+    @forecast is some(forecast) and forecast.period == (now - last) / 2 and forecast.trend == 0
+  }
+
+  // Otherwise a steady turn counts unless its pulse was overdue, and any other starts the count
+  // again.
+  claim if not @is_relit {
     last = @pulses.size - 1
     counts = is_steady(@tuning, turn_before(@pulses, last - 1), turn_before(@pulses, last))
       and not (old @forecast is some(expected) and now >= expected.overdue_at)
@@ -235,14 +284,17 @@ pub fn Predictor.on_pulse(edit self, now: Ticks) {
 
   // However it's tuned, the next pulse is overdue before the last turn could have been made twice.
   claim if @forecast is some(forecast) {
-    old @last_pulse is some(last) and now < forecast.overdue_at < now + 2 * (now - last)
+    now < forecast.overdue_at < now + 2 * turn_before(@pulses, @pulses.size - 1)
   }
 
   was_overdue = @forecast is some(expected) and now >= expected.overdue_at
+  half = if was_overdue and @tuning.relight and not @is_relit { @steady_half(now) } else { none }
   period = if @last_pulse is some(last) { period_in_range(@tuning, now - last) } else { none }
 
   @forecast = none
-  if not was_overdue
+  if half is some(turn) {
+    @forecast = extrapolate(@tuning, now, turn, turn)
+  } else if not was_overdue
       and @last_period is some(earlier)
       and period is some(later)
       and is_close(@tuning, earlier, later) {
@@ -255,8 +307,15 @@ pub fn Predictor.on_pulse(edit self, now: Ticks) {
   }
 
   @last_pulse = now
-  @last_period = period
-  @pulses = proof_only(@pulses + [now])
+  @last_period = half else period
+  @is_relit = half is not none
+  @pulses = proof_only(@pulses + [Pulse { at: now, is_relight: @is_relit }])
+}
+
+// Returns half of the time since the last pulse, if that would have been a steady turn.
+fn Predictor.steady_half(self, now: Ticks) -> Period? {
+  half = try period_in_range(@tuning, (now - try @last_pulse) / 2)
+  if is_close(@tuning, try @last_period, half) { half } else { none }
 }
 
 fn period_in_range(tuning: Tuning, ticks: Int) -> Period? {

@@ -60,3 +60,46 @@ test "a lost pulse or a false one starts the count again" {
   expect forecast_after(before + List.filled(each(0..5), turn)) is none
   expect forecast_after(before + List.filled(5, turn)) is not none
 }
+
+const relighting = Tuning { steady_turns: 2, relight: true }
+
+test "after a lost pulse, half of the gap is the forecast, rounded down and with no trend" {
+  gap = 2 * (turn + 1000) + each(0, 1)
+  start = 3 * turn + 500 + gap
+  periods = [turn, turn, turn + 500, gap]
+  expect forecast_after(periods, relighting)
+    == Forecast { start, period: turn + 1000, trend: 0, overdue_at: start + turn + 13_821 }
+
+  // The next trend is measured from the half.
+  expect forecast_after(periods + [turn + 1300], relighting)
+    is some(Forecast { period: 641_600, trend: 300, .. })
+}
+
+test "a relight takes a half that's close to the last turn, and in range" {
+  (tuning, shortest, longest) = each(
+    (relighting, turn - 12_800, turn + 12_800),
+    (Tuning { ..relighting, overdue_permille: 0 }, turn - 12_800, turn + 12_800),
+    (Tuning { ..relighting, min_rpm: 1500, max_rpm: 1500 }, turn - 1, turn + 1),
+  )
+
+  for gap in [2 * shortest, 2 * longest + 1] {
+    expect forecast_after([turn, turn, turn, gap], tuning) is not none
+  }
+
+  for gap in [2 * shortest - 1, 2 * longest + 2, 3 * turn] {
+    expect forecast_after([turn, turn, turn, gap], tuning) is none
+  }
+}
+
+test "only the first pulse after a painted turn is overdue can relight" {
+  expect forecast_after([turn, turn, 2 * turn], relighting) is none
+  expect forecast_after([turn, turn, turn, 3 * turn, 2 * turn], relighting) is none
+  expect forecast_after([turn, turn, turn, turn / 2, 2 * turn], relighting) is none
+}
+
+test "it never relights twice running" {
+  relit: List<Int> = [turn, turn, turn, 2 * turn]
+  expect forecast_after(relit + [turn, 2 * turn], relighting) is not none
+  expect forecast_after(relit + [2 * turn] + List.filled(each(0..3), turn), relighting) is none
+  expect forecast_after(relit + [2 * turn, turn, turn, turn], relighting) is not none
+}
