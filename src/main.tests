@@ -248,6 +248,7 @@ test "a bouncing sensor is painted once it's debounced" with scenarios {
       run      0.410s, 10 turns, 40 pulses
                0.000s  dark: waiting for a steady speed
                0.220s  picture 1
+      sensor   30 bounces ignored, 0 strays ignored, 0 relights
       columns  48 on time, 0 late, 0 missed
       {steady_figures}
       """
@@ -274,6 +275,7 @@ test "strays don't put the lights out, or bring the next picture early" with sce
                0.000s  dark: waiting for a steady speed
                0.220s  picture 1
                0.260s  picture 2
+      sensor   0 bounces ignored, 3 strays ignored, 0 relights
       columns  48 on time, 0 late, 0 missed
       {steady_figures}
       """
@@ -290,6 +292,7 @@ test "one stray too many puts the lights out, though each was in its own turn" w
                0.220s  picture 1
                0.311s  dark: waiting for a steady speed
                0.540s  picture 1
+      sensor   0 bounces ignored, 2 strays ignored, 0 relights
       columns  31 on time, 0 late, 0 missed
       {steady_figures}
       """
@@ -315,6 +318,7 @@ test "one lost pulse is relit with the picture now asked for, but not two in a r
                0.340s  picture 2
                0.421s  dark: a pulse is overdue
                0.500s  dark: waiting for a steady speed
+      sensor   0 bounces ignored, 0 strays ignored, 1 relight
       columns  40 on time, 0 late, 0 missed
       {steady_figures}
       """
@@ -333,6 +337,7 @@ test "a relit turn that loses its pulse too has to wait for a steady speed" with
                0.381s  dark: a pulse is overdue
                0.420s  dark: waiting for a steady speed
                0.620s  picture 1
+      sensor   0 bounces ignored, 0 strays ignored, 1 relight
       columns  38 on time, 0 late, 0 missed
       {steady_figures}
       """
@@ -353,6 +358,7 @@ test "chatter that hides the index doesn't put off going dark, and is relit" wit
                0.220s  picture 1
                0.301s  dark: a pulse is overdue
                0.340s  picture 1
+      sensor   16 bounces ignored, 1 stray ignored, 1 relight
       columns  38 on time, 0 late, 0 missed
       {steady_figures}
       """

@@ -28,6 +28,13 @@ pub fn describe_run(outcome: Outcome, layout: Layout, profile: Profile) -> Text 
 
   text.add(describe_change(0, :unsteady))
   for event in outcome.events { text.add(describe_change(event.at, event.state)) }
+  if outcome.believed_pulses() < outcome.pulses or outcome.relights > 0 {
+    text.add(
+      "sensor   {outcome.bounces_ignored.with_noun("bounce", "bounces")} ignored, "
+        + "{outcome.strays_ignored.with_noun("stray", "strays")} ignored, "
+        + "{outcome.relights.with_noun("relight", "relights")}\n"
+    )
+  }
 
   wobble = outcome.wobble.summary() else {
     range = "{layout.controller.min_rpm} to {layout.controller.max_rpm} rpm"

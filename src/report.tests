@@ -71,6 +71,19 @@ test "the warning takes over a tenth of the columns, late or missed, and one tha
   expect report.contains("warning") == (was_lit and on_time < 9 * (late + missed))
 }
 
+test "ignored pulses and relights have a line after the changes, even if nothing was lit" {
+  (bounces_ignored, strays_ignored, relights, line) = each(
+    (0, 0, 0, ""),
+    (1, 0, 0, "sensor   1 bounce ignored, 0 strays ignored, 0 relights\n"),
+    (0, 1, 0, "sensor   0 bounces ignored, 1 stray ignored, 0 relights\n"),
+    (0, 0, 1, "sensor   0 bounces ignored, 0 strays ignored, 1 relight\n"),
+    (1200, 3400, 5600, "sensor   1,200 bounces ignored, 3,400 strays ignored, 5,600 relights\n"),
+  )
+
+  expect described(Outcome { pulses: 20_000, bounces_ignored, strays_ignored, relights })
+    .contains("waiting for a steady speed\n{line}wobble ")
+}
+
 test "the sensor is blamed just if too many pulses were believed and the speed was never steady" {
   (believed, was_steady) = (each(9, 10, 11), each(false, true))
   wobble = wobble_of(List.filled(Int(was_steady), 0.0))

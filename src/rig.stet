@@ -22,6 +22,7 @@ pub data Outcome {
   pulses: Int = 0,  // whether or not they were ignored
   bounces_ignored: Int = 0,
   strays_ignored: Int = 0,
+  relights: Int = 0,
   columns_due: Int = 0,
   columns_on_time: Int = 0,
   columns_late: Int = 0,
@@ -159,6 +160,7 @@ fn Rig.observe(edit self, now: Ticks, angle: F64) {
   @was_lit = is_lit
   state = state_of(@board.controller.mode)
   if state != @state {
+    if @state is :overdue and state is :showing(_) { @outcome.relights += 1 }
     @state = state
     @outcome.events.push(Event { at: now, state })
   }
