@@ -1,4 +1,5 @@
 // These tests watch the lights from outside, and never ask the controller what it's doing.
+import ./filter { Filter }
 import ./layout { Arm }
 import ./motor { SetPoint, Wander }
 import ./predictor { Percent, Permille, Predictor, Rpm, Tuning }
@@ -22,15 +23,19 @@ fn steady(end_ms: Int, rpm: F64 = 1500.0) -> Profile {
 // A time for which one column stayed lit.
 data Flash { start: Int, end: Int, angle: F64, picture: Int, index: Int }
 
-// Runs three pictures whose bytes say which picture and column they are.
-fn observe(layout: Layout, profile: Profile, hold: Int = 100 * ms) -> (Outcome, List<Flash>) {
+// Returns three pictures whose bytes say which picture and column they are.
+fn labeled_reel(layout: Layout) -> Reel {
   var reel = Reel(layout.format(), columns)
   for picture in 0..3 {
     reel.add_picture((index, edit levels) => levels.copy_from([0x5a, u8(index), u8(picture)]))
   }
 
+  reel
+}
+
+fn observe(layout: Layout, profile: Profile, hold: Int = 100 * ms) -> (Outcome, List<Flash>) {
   var flashes = List<Flash>(), covered = 0
-  outcome = run(reel, layout, profile, hold, span => {
+  outcome = run(labeled_reel(layout), layout, profile, hold, span => {
     expect span.start == covered and span.end > span.start
     covered = span.end
     bytes = span.column else return
@@ -183,9 +188,20 @@ test "a first turn that's upside down doesn't spoil the measure of all the rest"
 
 data Due { at: Int, index: Int }
 
+fn believed_pulses(pulses: [Int], tuning: Tuning) -> List<Int> {
+  var filter = Filter(), predictor = Predictor(tuning), believed = List<Int>()
+  for pulse in pulses {
+    if filter.on_pulse(predictor, pulse) is not :believed { continue }
+    predictor.on_pulse(pulse)
+    believed.push(pulse)
+  }
+
+  believed
+}
+
 // Returns every column that the forecasts call for. It has no board, so the link plays no part.
 fn columns_due(layout: Layout, profile: Profile) -> List<Due> {
-  pulses = pulses_of(profile)
+  pulses = believed_pulses(pulses_of(profile), layout.controller)
   var predictor = Predictor(layout.controller), due = List<Due>()
   for i, pulse in pulses {
     predictor.on_pulse(pulse)
@@ -325,42 +341,89 @@ fn pulses_of(profile: Profile) -> List<Int> {
   pulses
 }
 
-// A plain version of the rules. For each pulse, it returns how long the lights may stay on if no
-// other follows, or none if they have to be dark.
-fn deadlines(pulses: [Int], tuning: Tuning) -> List<Int?> {
-  var allowed = List<Int?>(), is_steady = List<Bool>()
-  for i, pulse in pulses {
-    if i < 2 {
-      is_steady.push(false)
-      allowed.push(none)
+// A believed pulse, and the turn that it starts.
+data PlainTurn {
+  start: Int,
+  last_turn: Int,  // how long the turn before it counts as
+  is_steady: Bool,
+  is_relit: Bool,
+  deadline: Int?,  // how long the lights may stay on, or none if they have to be dark
+  strays: Int = 0,
+}
+
+fn is_plainly_steady(tuning: Tuning, earlier: Int, later: Int) -> Bool {
+  [earlier, later].all(period => 15 * ms - 1 <= period <= 30 * ms + 1)
+    and (later - earlier).abs() <= max(2, earlier * tuning.steady_permille / 1000)
+}
+
+// Adds up the strays, back to the last turn that was dark, relit or had none.
+fn plain_stray_count(turns: [PlainTurn]) -> Int {
+  var count = 0
+  for i, turn in reverse turns {
+    if turn.deadline is none or (turn.strays == 0 and i < turns.size - 1) { break }
+    count += turn.strays
+    if turn.is_relit { break }
+  }
+
+  count
+}
+
+// A plain version of the rules.
+fn plain_turns(pulses: [Int], tuning: Tuning) -> List<PlainTurn> {
+  var turns = List<PlainTurn>()
+  for i, start in pulses {
+    if i == 0 {
+      turns.push(PlainTurn {
+        start,
+        last_turn: 0,
+        is_steady: false,
+        is_relit: false,
+        deadline: none,
+      })
+
       continue
     }
 
-    (earlier, later) = (pulses[i - 1] - pulses[i - 2], pulse - pulses[i - 1])
-    is_steady.push(
-      [earlier, later].all(period => 15 * ms - 1 <= period <= 30 * ms + 1)
-        and (later - earlier).abs() <= max(2, earlier * tuning.steady_permille / 1000)
-        and (allowed[i - 1] is none or pulse < (allowed[i - 1] else 0))
-    )
+    if start - pulses[i - 1] < 16 * tuning.debounce_us { continue }
 
-    expected = later + (later - earlier) * tuning.trend_percent / 100
-    deadline = pulse + max(expected + 4, expected * (1000 + tuning.overdue_permille) / 1000) + 1
-    is_allowed = is_steady.last_items(tuning.steady_turns).all(steady_turn => steady_turn)
-    allowed.push(if is_allowed { deadline } else { none })
+    previous = turns[turns.size - 1]
+    (earlier, gap) = (previous.last_turn, start - previous.start)
+    is_painted = previous.deadline is some(deadline) and start < deadline
+    shortest = max(15 * ms - 1, earlier - max(2, earlier * tuning.steady_permille / 1000))
+    if is_painted and gap < shortest and plain_stray_count(turns) < tuning.max_strays {
+      turns[turns.size - 1].strays += 1
+      continue
+    }
+
+    is_overdue = previous.deadline is not none and not is_painted
+    is_relit = tuning.relight
+      and is_overdue
+      and not previous.is_relit
+      and is_plainly_steady(tuning, earlier, gap / 2)
+    is_steady = is_relit or (not is_overdue and is_plainly_steady(tuning, earlier, gap))
+    last_turn = if is_relit { gap / 2 } else { gap }
+    expected = if is_relit { last_turn } else { gap + (gap - earlier) * tuning.trend_percent / 100 }
+    latest = start + max(expected + 4, expected * (1000 + tuning.overdue_permille) / 1000)
+    is_allowed = is_steady and turns.last_items(tuning.steady_turns - 1).all(turn => turn.is_steady)
+    deadline = if is_allowed { latest + 1 } else { none }
+    turns.push(PlainTurn { start, last_turn, is_steady, is_relit, deadline })
   }
 
-  allowed
+  turns
 }
 
 // A half-shifted column would make the chain panic.
-test "whatever the motor and sensor do, each turn is lit just when the rules allow" (trial: Trial) {
-  profile = trial.profile()
-  hold = (Int(trial.hold_ms) + 1) * ms
-  flashes = observe(kit(trial.tuning(), trial.link.hz), profile, hold).1
+fn expect_the_plain_rules(tuning: Tuning, link: Link, profile: Profile, hold: Int) {
+  (outcome, flashes) = observe(kit(tuning, link.hz), profile, hold)
   pulses = pulses_of(profile)
+  turns = plain_turns(pulses, tuning)
+  expect outcome.pulses == pulses.size and outcome.believed_pulses() == turns.size
+  expect outcome.strays_ignored == turns.sum(turn => turn.strays)
+  expect outcome.relights == turns.count(turn => turn.is_relit)
+
   var checked = 0
-  for i, deadline in deadlines(pulses, trial.tuning()) {
-    (start, next) = (pulses[i], pulses.get(i + 1) else profile.end())
+  for i, PlainTurn { start, deadline, .. } in turns {
+    next = turns.get(i + 1)?.start else profile.end()
     end = min(next, deadline else start)
     turn = flashes.filter(flash => start <= flash.start < next)
     checked += turn.size
@@ -368,7 +431,7 @@ test "whatever the motor and sensor do, each turn is lit just when the rules all
     for k in 1..turn.size { expect turn[k - 1].index < turn[k].index }
 
     // With a link that keeps up, a turn that may be lit is, from its first column to its end.
-    if trial.link is :quick and end - start > ms {
+    if link is :quick and end - start > ms {
       expect (try turn.first()).start - start <= 77 and (try turn.last()).end == end
       for k, flash in turn {
         expect flash.index == k and (k == 0 or turn[k - 1].end == flash.start)
@@ -379,10 +442,67 @@ test "whatever the motor and sensor do, each turn is lit just when the rules all
   expect checked == flashes.size
 }
 
+test "whatever the motor and sensor do, each turn is lit just when the rules allow" (trial: Trial) {
+  expect_the_plain_rules(trial.tuning(), trial.link, trial.profile(), (Int(trial.hold_ms) + 1) * ms)
+}
+
 test "whatever the motor, sensor and link do, the wobble is that of every column" (trial: Trial) {
   (layout, profile) = (kit(trial.tuning(), trial.link.hz), trial.profile())
   outcome = observe(layout, profile, (Int(trial.hold_ms) + 1) * ms).0
   expect_wobble_of_all_columns(outcome, layout, profile)
+}
+
+type TurnMs = Int where 0 <= it < 20
+type FewStrays = Int where 0 <= it <= 3
+type DebounceTime = Int where 0 <= it <= 7500
+type BounceDelay = Int where 1 <= it <= 8000
+
+// What goes wrong in one turn's time. False pulses are timed from its start.
+type Fault = nothing | lost_pulse | false_pulse(TurnMs) | false_pulses(TurnMs, TurnMs)
+
+// A motor that's steady enough to be painted most of the time, with a fault in many of its turns.
+data NoisyTrial {
+  base: Trial,
+  debounce_us: DebounceTime,
+  max_strays: FewStrays,
+  relight: Bool,
+  bounce_us: BounceDelay?,
+  faults: [Fault; 12],
+}
+
+fn NoisyTrial.tuning(self) -> Tuning {
+  Tuning { ..@base.tuning(), debounce_us: @debounce_us, max_strays: @max_strays, relight: @relight }
+}
+
+fn NoisyTrial.hold(self) -> Int { (Int(@base.hold_ms) + 1) * ms }
+
+// The faults come in two bursts, each after enough clean turns to bring the lights on.
+fn NoisyTrial.profile(self) -> Profile {
+  var profile = Profile { ..steady(600, 3000.0), seed: @base.seed }
+  profile.wander.push(Wander { percent: F64(@base.wander_permille) / 100.0, hz: 1.3 })
+  edit sensor = profile.sensor
+  sensor.jitter_us = @base.jitter_us
+  if @bounce_us is some(delay) { sensor.bounces_us = [delay] }
+  for i, fault in @faults {
+    start = 20 * (i + if i < 6 { 7 } else { 14 })
+    match fault {
+      :nothing => {}
+      :lost_pulse => sensor.dropouts.push(Dropout { from_ms: start, to_ms: start + 20 })
+      :false_pulse(at) => sensor.false_pulses_ms.push(start + at)
+      :false_pulses(first, second) => sensor.false_pulses_ms.extend([start + first, start + second])
+    }
+  }
+
+  profile
+}
+
+test "however noise is filtered, each turn is lit just when the rules allow" (trial: NoisyTrial) {
+  expect_the_plain_rules(trial.tuning(), trial.base.link, trial.profile(), trial.hold())
+}
+
+test "however noise is filtered, the wobble is that of every column" (trial: NoisyTrial) {
+  (layout, profile) = (kit(trial.tuning(), trial.base.link.hz), trial.profile())
+  expect_wobble_of_all_columns(observe(layout, profile, trial.hold()).0, layout, profile)
 }
 
 type Halvings = Int where 0 <= it <= 20
