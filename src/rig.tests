@@ -505,6 +505,51 @@ test "however noise is filtered, the wobble is that of every column" (trial: Noi
   expect_wobble_of_all_columns(observe(layout, profile, trial.hold()).0, layout, profile)
 }
 
+data Sight { start: Int, end: Int, start_angle: F64, end_angle: F64, column: List<u8>? }
+
+// Returns all that the eye is given.
+fn sights(layout: Layout, profile: Profile, hold: Int) -> (Outcome, List<Sight>) {
+  var seen = List<Sight>()
+  outcome = run(labeled_reel(layout), layout, profile, hold, span => {
+    Span { start, end, start_angle, end_angle, .. } = span
+    seen.push(Sight {
+      start,
+      end,
+      start_angle,
+      end_angle,
+      column: span.column.map(bytes => copy bytes),
+    })
+  })
+
+  (outcome, seen)
+}
+
+type QuickBounce = Int where 1 <= it < 2000
+type MidTurnMs = Int where 6 <= it <= 34
+
+test "ignored pulses change nothing that's seen or measured" (
+  link: Link,
+  bounces_us: [QuickBounce; 3],
+  strays_ms: [MidTurnMs; 7],
+  hold_ms: u8,
+  seed: u8,
+) {
+  // Seven turns are painted from 220 ms on, each with a stray, and the last ends overdue.
+  flaws = Flaws { jitter_us: 50, dropouts: [Dropout { from_ms: 490, to_ms: 510 }] }
+  clean = Profile { ..steady(600), wander: [Wander { percent: 0.5, hz: 1.3 }], sensor: flaws, seed }
+  var noisy = copy clean
+  noisy.sensor.bounces_us = List.filled_by(3, i => bounces_us[i])
+  noisy.sensor.false_pulses_ms = List.filled_by(7, turn => 220 + 40 * turn + strays_ms[turn])
+
+  layout = kit(Tuning { debounce_us: 2000, max_strays: 7, relight: true }, link.hz / 2)
+  hold = (Int(hold_ms) + 1) * ms
+  (clean_outcome, clean_sights) = sights(layout, clean, hold)
+  (noisy_outcome, noisy_sights) = sights(layout, noisy, hold)
+  expect noisy_sights == clean_sights and clean_outcome.relights == 1
+  expect noisy_outcome
+    == Outcome { ..clean_outcome, pulses: 14 + 42 + 7, bounces_ignored: 42, strays_ignored: 7 }
+}
+
 type Halvings = Int where 0 <= it <= 20
 
 test "however slow the link, the report gives a wobble just when a light was seen" (
