@@ -36,7 +36,7 @@ pub type Controller {
   claim if @feeder.lit is some(lit) { @mode is :painting(turn) and lit == turn.due() }
 
   // Only a pulse starts a turn or changes its picture, whatever methods are added.
-  claim every method except [on_pulse, believe] {
+  claim every method except [on_pulse] {
     if @mode is :painting(turn) {
       old @mode is :painting(earlier) and turn.picture == earlier.picture
     }
@@ -95,8 +95,6 @@ pub fn Controller.verdict(self, now: Ticks) -> Verdict { @filter.verdict(@predic
 
 pub fn Controller.on_pulse(edit self, now: Ticks) -> Verdict {
   claim result == (old self).verdict(now) and @filter.last_heard == now
-  claim (Controller.believe called) == (result is :believed)
-  claim before Controller.believe(_, time) { time == now }
 
   // An ignored pulse leaves the turn, its forecast, the alarm and the drivers just as they were.
   claim if result is not :believed {
@@ -106,27 +104,33 @@ pub fn Controller.on_pulse(edit self, now: Ticks) -> Verdict {
       and Drivers.blank never called
   }
 
-  verdict = @filter.on_pulse(@predictor, now)
-  if verdict is :believed { @believe(now) }
-  verdict
-}
+  // Strays can't hold a wrong picture for free: each is counted, and one too many puts it out.
+  claim if result is :stray { @filter.strays == old @filter.strays + 1 }
+  claim if result is :believed and (old @predictor).is_too_soon(now) { @mode is :unsteady }
 
-fn Controller.believe(edit self, now: Ticks) {
-  // A turn starts exactly when this pulse shows that the speed is steady, or relights, and it has
-  // the chosen picture.
-  claim (@mode is :painting(_)) == (@predictor.forecast is not none)
-  claim @predictor.pulses
-    == old @predictor.pulses + [Pulse { at: now, is_relight: @predictor.is_relit }]
-  claim @predictor.tuning == old @predictor.tuning
-  claim if @predictor.forecast is some(forecast) { forecast.start == now }
+  // A turn starts exactly when a believed pulse brings a forecast, with the chosen picture.
+  claim if result is :believed {
+    (@mode is :painting(_)) == (@predictor.forecast is not none)
+      and @predictor.pulses
+        == old @predictor.pulses + [Pulse { at: now, is_relight: @predictor.is_relit }]
+      and @is_loading_ahead()
+  }
+
+  claim if result is :believed and @predictor.forecast is some(forecast) { forecast.start == now }
   claim before Feeder.light(_, id) { id == ColumnId { picture: old @next_picture, index: 0 } }
-  claim if @mode is :painting(turn) {
+  claim if result is :believed and @mode is :painting(turn) {
     turn.due() == ColumnId { picture: old @next_picture, index: 0 }
   }
 
-  claim if @mode is not :painting(_) { Drivers.blank called and Drivers.show never called }
-  claim @is_loading_ahead() and @next_picture == old @next_picture
-  claim @feeder.reel == old @feeder.reel and @filter == old @filter
+  claim if result is :believed and @mode is not :painting(_) {
+    Drivers.blank called and Drivers.show never called
+  }
+
+  claim @predictor.tuning == old @predictor.tuning and @next_picture == old @next_picture
+  claim @feeder.reel == old @feeder.reel
+
+  verdict = @filter.on_pulse(@predictor, now)
+  if verdict is not :believed { return verdict }
 
   @predictor.on_pulse(now)
   @mode = match @predictor.forecast {
@@ -141,6 +145,7 @@ fn Controller.believe(edit self, now: Ticks) {
   // This is loaded already, unless the pulse is early or the picture has only just been chosen.
   @feeder.load(ColumnId { picture: @next_picture, index: 0 })
   drive(edit @feeder, @mode, @next_picture)
+  :believed
 }
 
 // This runs for every column, so neither it nor anything that it calls may divide.

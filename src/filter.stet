@@ -3,7 +3,7 @@
 must not panic
 
 import ./predictor { Predictor, Strays }
-import ./timer { Ticks, ticks_per_microsecond }
+import ./timer { Ticks, ticks_per_microsecond, ticks_per_minute }
 
 pub type Verdict = believed | bounce | stray
 
@@ -23,6 +23,12 @@ pub fn Filter.verdict(self, predictor: Predictor, now: Ticks) -> Verdict {
     == (result is not :bounce
       and predictor.is_too_soon(now)
       and @strays < predictor.tuning.max_strays)
+
+  // However it's tuned, a pulse that's a whole turn after the last is never taken for a bounce.
+  claim if @last_heard is some(last)
+      and (now - last + 1) * predictor.tuning.max_rpm >= ticks_per_minute {
+    result is not :bounce
+  }
 
   debounce = predictor.tuning.debounce_us * ticks_per_microsecond
   if @last_heard is some(last) and now - last < debounce { return :bounce }

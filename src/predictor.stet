@@ -228,8 +228,6 @@ pub fn Predictor.new(tuning: Tuning) -> Predictor { Predictor { tuning } }
 
 // Whether the turn that was forecast is still being painted.
 pub fn Predictor.is_expecting(self, now: Ticks) -> Bool {
-  claim result == (@forecast is some(forecast) and now < forecast.overdue_at)
-
   @forecast is some(forecast) and now < forecast.overdue_at
 }
 
