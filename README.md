@@ -37,6 +37,44 @@ To write just the columns, as they'd go in the controller's flash:
 
 The file has each picture's columns in order, with no header. src/packing.stet describes a column's bits. With `-o /dev/stdout`, either command's output can be piped, and its report goes to standard error. The exit code is 2 for bad input, and 3 if the output can't be written.
 
+## A noisy sensor
+In demo/noisy-motor.json the sensor bounces twice after each pulse, fires once by mistake and loses one pulse. The demo kit never lights:
+
+    tmp/wand spin demo/layout.json demo/noisy-motor.json demo/clock.ppm
+
+Its report ends with:
+
+    run      2.000s, 50 turns, 148 pulses
+             0.000s  dark: waiting for a steady speed
+    wobble   not measured, since the speed was never steady within 600 to 6000 rpm
+    warning  more pulses were believed than there were turns, so the sensor may be to blame
+
+demo/noisy-layout.json is the same kit with `"controller": { "debounce_us": 500, "max_strays": 2, "relight": true }`:
+
+    tmp/wand spin demo/noisy-layout.json demo/noisy-motor.json demo/clock.ppm
+
+Once it's lit, it's only dark for the turn after the lost pulse:
+
+    run      2.000s, 50 turns, 148 pulses
+             0.000s  dark: waiting for a steady speed
+             0.220s  picture 1
+             1.301s  dark: a pulse is overdue
+             1.340s  picture 1
+    sensor   98 bounces ignored, 1 stray ignored, 1 relight
+    columns  15,660 on time, 0 late, 0 missed
+    wobble   0.035 degrees (0.08 mm at the rim) rms
+             0.276 degrees (0.61 mm at the rim) peak to peak
+    offset   0.024 degrees (0.05 mm at the rim) clockwise
+
+With `debounce_us` alone, the false pulse would blank it for 230 ms, and the lost one for 239 ms.
+
+The settings can't cure everything:
+- **A stray in every turn** looks like a doubled speed, so it puts the lights out once `max_strays` have been ignored. If it always comes halfway around, it can then pass for a steady speed, and the picture is painted twice in a turn.
+- **A false pulse so near the index that it ends a steady turn** is believed. That turn starts early, so its picture is out of place, and the next real pulse may be overdue.
+- **A false pulse in the dark** is believed unless it's a bounce. It spoils a relight, or starts the wait for a steady speed again.
+- **A bounce that comes `debounce_us` or more after the pulse before it** is just a false pulse in every turn. But a long `debounce_us` lets noise just before the index hide the real pulse.
+- **Lost pulses** always put the lights out for a turn. After two in a row, or two with just one good pulse between them, the speed has to be steady all over again.
+
 ## Your own kit
 **Pictures** are PPM or PGM. Each is centered on the hub with its longer side across the disc, and dithered to the lights' levels. Before dithering, a light's level is the average of the whole patch that it sweeps in a column, to within a thousandth of full brightness (about a quarter of a level at 8 bits). So fine detail is blended, however large the picture. A 4096-pixel picture packs on the demo layout in under a second.
 
@@ -74,17 +112,21 @@ The firmware is src/controller.stet and what it imports. Its timer runs at 16 MH
 These are proved of the firmware, for any pulses and any answers from the drivers. Each limit on a turn or a pulse leaves room for the timer's rounding, which is 4 ticks (250 ns) at most.
 - Its first act at power-up is to put the lights out.
 - A column is latched only after the drivers say that it's fully shifted, and only if it's the column that's due.
-- Whatever is lit belongs to the turn's picture, and only a pulse can change that picture.
-- Nothing is lit unless the last `steady_turns` turns were all in range, and each was close to the one before. If they were, and none of their pulses was later than the two turns before it allow, a turn is painted. So a motor that settles at a speed in the range is painted however the controller is tuned, as long as each turn is measured to within a tick.
-- The forecast turn is the last one plus `trend_percent` of its change. Its pulse is overdue from the first tick that's more than `overdue_permille` later, which is less than twice the last turn's length after the last pulse.
+- Whatever is lit belongs to the turn's picture, and only a believed pulse can change that picture.
+- An ignored pulse leaves the turn, its picture, its forecast and the alarm as they were, and sends nothing to the drivers.
+- A pulse is ignored as a bounce just if it comes less than `debounce_us` after the one before, which a whole turn in the speed range never does. Any other is ignored just if it comes in a painted turn, too soon to end a steady one, and the count of strays is under `max_strays`. Each of those is counted, and one too many puts the lights out. That the count starts again at just the right times is only tested.
+- An overdue pulse starts a painted turn just if `relight` is on, the overdue turn wasn't itself relit, and half of the gap would have been a steady turn. That half then counts as the last turn, here and below.
+- Nothing is lit unless the last `steady_turns` turns between believed pulses were all in range, and each was close to the one before. If they were, and none of their pulses was later than the two turns before it allow, a turn is painted. So a motor that settles at a speed in the range is painted however the controller is tuned, as long as the believed pulses measure each turn to within a tick.
+- The forecast turn is the last one plus `trend_percent` of its change, or with no trend at a relight. Its pulse is overdue from the first tick that's more than `overdue_permille` later, which is less than twice the last turn's length after the last believed pulse.
 - While it paints, the controller's alarm is never set later than that moment, and a wake from then on puts the lights out.
 - Columns come due in order, each within 9/16 of a timer tick (35 ns) of where the forecast puts it. src/sweep.stet gives that curve.
-- After each interrupt, the link has been given the next column, unless the one that's due is still on its way.
+- After each interrupt but an ignored pulse, the link has been given the next column, unless the one that's due is still on its way.
 - The bytes that are sent for a column are the levels that were packed for that column of that picture, in the format of src/packing.stet. Adding a picture changes no earlier one.
 
 These are proved of the firmware on the simulated drivers, which power up lit and full of junk.
 - The lights are dark, or show exactly the bytes of the column that's due.
-- Nothing is latched during a shift, and an interrupt never leaves the due column dark if it's fully shifted.
+- Nothing is latched during a shift, and neither a wake nor a believed pulse leaves the due column dark if it's fully shifted.
+- An ignored pulse doesn't change what's lit, or when a shift ends.
 - No interrupt crashes or hangs.
 
 It's also proved that the report gives no wobble or offset for a run that counted no column as on time or late. That those counts match the lights is only tested.
@@ -99,9 +141,10 @@ It's also proved that the report gives no wobble or offset for a run that counte
 The program stops if a level is too large for its bits, if there's no picture, or if a picture that doesn't exist is asked for. Only a bug could cause these.
 
 ## What's only tested
-- That the whole simulation keeps the rules. On generated motors, sensor faults and links, the lights are watched from outside and compared with a plain version of the rules.
+- That the whole simulation keeps the rules. On generated motors, sensor faults and links, the lights are watched from outside and compared with a plain version of the rules, as are the counts of bounces, strays and relights.
+- That ignored pulses change nothing in the view or the wobble. Noisy runs are compared with the same runs without the noise.
 - That the picture stands still and the right way up. Generated pictures and arms are compared with a plain conversion, the packed bits with a shift register, and the eye's view with the demo's pictures.
 - That fine detail is blended, and how near the average is. Thin rings, stripes, spokes and generated pictures are compared with a plain version that follows rays through every pixel.
 - That the wobble is the real one. It's compared with the rotor's angle at every column that comes due, whether on time, late or missed.
-- That the per-column loop has no division. A script follows its machine code, and is skipped on a machine without x86-64 and binutils.
+- That the per-column loop has no division, even where it tells noise from a real pulse. A script follows its machine code, and is skipped on a machine without x86-64 and binutils.
 - The simulated rotor and sensor, the drawing of the view, the rest of the report and the file formats.

@@ -49,3 +49,20 @@ awk 'BEGIN {
 }' > faulty.json
 timeout 60 "$PROGRAM" spin "$demo/layout.json" faulty.json "$demo/clock.ppm" > report
 grep -q '1,200,000 turns, 1,200,000 pulses' report
+
+# Every pulse has the most bounces, at the highest speed and with the longest debounce time. The
+# second sensor's bounces come a whole second late, so thousands are on their way at once.
+cat > filtered.json <<'END'
+{"columns": 2, "bits": 1, "serial_hz": 1000000, "light_mm": 1,
+ "arms": [{"lights": 1, "first_mm": 9, "last_mm": 9}],
+ "controller": {"max_rpm": 100000, "debounce_us": 300, "max_strays": 100, "relight": true}}
+END
+bounce() {
+  echo '{"speed": [{"at_ms": 0, "rpm": 96000}, {"at_ms": 60000, "rpm": 96000}],
+         "sensor": {"bounces_us": ['"$(seq -s, "$1" "$2")"']}}' > bouncing.json
+  timeout 60 "$PROGRAM" spin filtered.json bouncing.json "$demo/clock.ppm" > report
+}
+bounce 1 16
+grep -q 'sensor   1,536,000 bounces ignored, 0 strays ignored, 0 relights' report
+bounce 999985 1000000
+grep -q '96,000 turns, 1,606,400 pulses' report

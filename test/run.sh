@@ -10,3 +10,10 @@ test "$(wc -c < columns.bin)" -eq 69120
 # The README's example prints the report that the README shows.
 "$PROGRAM" spin "$demo/layout.json" "$demo/motor.json" "$demo/clock.ppm" "$demo/planet.ppm" > report
 sed -n '/^    packed /,/^    offset /s/^    //p' "$demo/../README.md" | diff - report
+
+# So do its runs with a noisy sensor, from their `run` lines on.
+for layout in layout noisy-layout; do
+  "$PROGRAM" spin "$demo/$layout.json" "$demo/noisy-motor.json" "$demo/clock.ppm" > report
+  sed 1,2d report
+done > reports
+sed -n '/^## A noisy sensor/,/^## /{/^    run /,/^$/s/^    //p;}' "$demo/../README.md" | diff - reports
