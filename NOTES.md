@@ -1,7 +1,7 @@
 # Notes
 
 ## Open questions about the spec
-None.
+- Is the next turn soon enough for the button? Its ticket says that a press brings up the next picture "straight away", but SPEC.md and rule 2 say that pictures change only at the start of a turn. The rule is kept: a press asks for the picture and starts its hold at once, and the picture is seen from the next painted turn. At 1500 rpm, that's within 40 ms.
 
 ## Rules that must always hold
 1. I never see a half-shifted column.
@@ -13,6 +13,8 @@ None.
 7. Fine detail in my picture is blended, and never dropped or turned into a pattern that I didn't draw.
 8. The report never gives a wobble for a run in which no column was lit.
 9. An ignored pulse changes nothing that I see. It never starts a turn, changes the picture, moves a column or puts off going dark.
+10. Each press moves the pictures on by exactly one. None is lost or counted twice.
+11. A run with no press gives the same results as it did before there was a button.
 
 ## Other rules
 - A slow, even change of speed counts as steady. After an overdue pulse, the speed has to be steady all over again, unless it's relit.
@@ -30,6 +32,7 @@ None.
 - A light's patch is a ring's part, as wide as the light and one column long. It's averaged by area and by amount of light, with black beyond the picture's edges. Whatever lies in the gaps between lights isn't shown.
 - A binary picture may have blanks after its last pixel, unless its first byte of pixels looks like a blank or a comment. So one whose header ends in CR LF is refused, and not read a byte out of step.
 - Pictures are asked for from time 0, whether or not the lights are on, so the first to be seen may not be the first that was named.
+- A turn shows the picture that was last asked for, so several presses in one turn skip the pictures between, and a press after the last turn has started is never seen. A press in the same tick as a pulse is in time for that turn, whose first column then has yet to be shifted, as with a hold.
 - Over many hours, rounding moves the simulated rotor's speed by a few parts in 100 million. That can take a very slow motor out of the range, if it's held exactly at one end.
 - The rotor starts half a turn from the sensor. The same files and options always give the same results.
 - In the view, a point is as bright as the average of the passes over it. Rings near the hub are no brighter than the rest, as if the lights' currents were trimmed, and where several lights have passed, they are averaged.
