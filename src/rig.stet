@@ -4,6 +4,7 @@ import ./controller { Mode }
 import ./layout { Layout }
 import ./motor { Profile, Rotor, Step }
 import ./packing { Reel }
+import ./playlist { Playlist }
 import ./sensor { Sensor }
 import ./timer { Ticks }
 import ./wobble { Wobble }
@@ -36,10 +37,8 @@ const no_limit = 1 << 60
 type Rig {
   board: Board,
   sensor: Sensor,
+  playlist: Playlist,
   turns_per_column: F64,
-  hold: Ticks,
-  next_request: Ticks,
-  requested: Size = 0,
   next_wake: Ticks = no_limit,
   state: State = :unsteady,
   columns_begun: Size = 0,  // in this turn
@@ -58,13 +57,13 @@ pub fn run(
 ) -> Outcome {
   require hold > 0
 
+  playlist = Playlist(reel.pictures, hold)
   var rotor = Rotor(profile)
   var rig = Rig {
     board: Board(reel, layout.controller, layout.serial_hz),
     sensor: Sensor(profile.sensor, profile.seed),
+    playlist,
     turns_per_column: 1.0 / F64(layout.columns),
-    hold,
-    next_request: hold,
   }
 
   while rotor.step() is some(step) {
@@ -84,7 +83,7 @@ pub fn run(
 fn Rig.run_columns(edit self, step: Step, watch: fn(Span)) {
   var now = step.start, angle = step.start_angle
   while now < step.end {
-    if now == @next_request { @request_next_picture() }
+    if now == @playlist.next_change { @request_next_picture(now) }
     if now == @next_wake {
       @board.wake(now)
       @observe(now, angle)
@@ -93,7 +92,7 @@ fn Rig.run_columns(edit self, step: Step, watch: fn(Span)) {
     while @sensor.next_pulse() == now { @deliver_pulse(now, angle) }
 
     // An ignored pulse doesn't even end a span, which could change how the view is rounded.
-    var end = min(step.end, min(@next_wake, @next_request))
+    var end = min(step.end, min(@next_wake, @playlist.next_change))
     while @sensor.next_pulse() is some(at) and at < end {
       if @board.controller.verdict(at) is :believed {
         end = at
@@ -116,16 +115,10 @@ fn Rig.run_columns(edit self, step: Step, watch: fn(Span)) {
   }
 }
 
-fn Rig.request_next_picture(edit self) {
-  @requested = if @requested + 1 < @board.controller.feeder.reel.pictures {
-    @requested + 1
-  } else {
-    0
-  }
-
-  @board.request(@requested)
-  @next_wake = @next_request
-  @next_request += @hold
+fn Rig.request_next_picture(edit self, now: Ticks) {
+  @playlist.advance()
+  @board.request(@playlist.picture)
+  @next_wake = now
 }
 
 fn Rig.deliver_pulse(edit self, now: Ticks, angle: F64) {
