@@ -32,6 +32,7 @@ data Spin {
   out: cli.File?,                    // where to write the eye's view, as a PNG
   at: List<Duration>,                // when to look, such as 2.5s, in place of the run's end
   hold: Hold = 1s,                   // how long before the next picture is asked for
+  press: List<Duration>,             // when to press the button for the next picture
   persistence: Persistence = 100ms,  // how long light lingers in the eye
   size: Pixels = 512,                // how many pixels each view is across
 }
@@ -84,12 +85,13 @@ fn spin(layout_file: cli.File, motor_file: cli.File, pictures: [cli.File], optio
   layout = read_json<Layout>(layout_file)
   profile = read_json<Profile>(motor_file)
   looks = if out is none { List<Ticks>() } else { look_times(options.at, profile) }
+  presses = times_in_run("--press", options.press, profile)
   reel = read_reel(layout, pictures)
   heading = report.describe_reel(reel, layout)
 
   var eye = Eye(looks, timer.from_duration(options.persistence), reel.format.column_size())
-  outcome =
-    rig.run(reel, layout, profile, timer.from_duration(options.hold), span => eye.watch(span))
+  hold = timer.from_duration(options.hold)
+  outcome = rig.run(reel, layout, profile, hold, presses, span => eye.watch(span))
   summary = heading + report.describe_run(outcome, layout, profile)
   path = out else return write(none, summary)
 
@@ -103,9 +105,13 @@ fn spin(layout_file: cli.File, motor_file: cli.File, pictures: [cli.File], optio
 
 fn look_times(asked: [Duration], profile: Profile) -> List<Ticks> {
   if asked.is_empty() { return [profile.end()] }
+  times_in_run("--at", asked, profile)
+}
+
+fn times_in_run(option: Str, asked: [Duration], profile: Profile) -> List<Ticks> {
   if asked.any(time => not (0s <= time <= 24h) or timer.from_duration(time) > profile.end()) {
     fail Failure.bad_input(
-      "--at must be within the run, which ends at {report.seconds(profile.end())}"
+      "{option} must be within the run, which ends at {report.seconds(profile.end())}"
     )
   }
 

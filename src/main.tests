@@ -379,3 +379,135 @@ test "spin refuses times that make no sense, and won't overwrite the profile" wi
     expect run_command("{spin} -o out --size 17 --at 0s --at 490ms").exit_code == 0
   })
 }
+
+// Returns the report from the first picture on, which is at 220 ms. Later pulses are 40 ms apart.
+fn report_once_lit(result: CommandResult) -> Text { report_from("         0.220s", result) }
+
+test "a press chooses a picture while the lights are dark, and adds no line" with scenarios {
+  with_wand(() => {
+    expect report_from("packed", spin_ten(410, "red red red --press 100ms")) == """
+      packed   3 pictures of 10 columns, 3 bytes to a column, 90 bytes in all
+      link     24.0 us to shift a column, which keeps up to 250000 rpm
+      run      0.410s, 10 turns, 10 pulses
+               0.000s  dark: waiting for a steady speed
+               0.220s  picture 2
+      columns  48 on time, 0 late, 0 missed
+      {steady_figures}
+      """
+  })
+}
+
+test "a pressed picture gets a whole hold, and later holds follow on" with scenarios {
+  with_wand(() => {
+    expect report_once_lit(spin_ten(810, "red red red --hold 300ms --press 150ms")) == """
+               0.220s  picture 2
+               0.460s  picture 3
+               0.780s  picture 1
+      columns  148 on time, 0 late, 0 missed
+      wobble   0.000 degrees (0.00 mm at the rim) rms
+               0.002 degrees (0.00 mm at the rim) peak to peak
+      offset   0.000 degrees (0.00 mm at the rim) clockwise
+
+      """
+  })
+}
+
+test "every press counts, in any order, even two at the same time" with scenarios {
+  with_wand(() => {
+    presses = "--press 150ms --press 0s --press 50ms --press 50ms --press 90ms"
+    expect report_once_lit(spin_ten(490, "red red red --hold 300ms {presses}")) == """
+               0.220s  picture 3
+               0.460s  picture 1
+      columns  68 on time, 0 late, 0 missed
+      {steady_figures}
+      """
+  })
+}
+
+test "a press just as a hold runs out moves the pictures on by one" with scenarios {
+  with_wand(() => {
+    expect report_once_lit(spin_ten(490, "red red red --hold 200ms --press 200ms")) == """
+               0.220s  picture 2
+               0.420s  picture 3
+      columns  68 on time, 0 late, 0 missed
+      {steady_figures}
+      """
+  })
+}
+
+test "a press follows the picture that a hold asked for, though it wasn't seen" with scenarios {
+  with_wand(() => {
+    expect report_once_lit(spin_ten(490, "red red red --hold 130ms --press 150ms")) == """
+               0.220s  picture 3
+               0.300s  picture 1
+               0.420s  picture 2
+      columns  68 on time, 0 late, 0 missed
+      {steady_figures}
+      """
+  })
+}
+
+test "a press in mid-turn is seen from the next turn, but its hold starts at once" with scenarios {
+  with_wand(() => {
+    // If the hold started at 260 ms, it would run out too late for the turn at 460 ms.
+    expect report_once_lit(spin_ten(490, "red red red --hold 230ms --press 225ms")) == """
+               0.220s  picture 1
+               0.260s  picture 2
+               0.460s  picture 3
+      columns  68 on time, 0 late, 0 missed
+      {steady_figures}
+      """
+  })
+}
+
+test "two presses in one turn skip a picture, even if one is at its last moment" with scenarios {
+  with_wand(() => {
+    expect report_once_lit(spin_ten(410, "red red red --press 270ms --press 300ms")) == """
+               0.220s  picture 1
+               0.300s  picture 3
+      columns  47 on time, 1 late, 0 missed
+      {steady_figures}
+      """
+  })
+}
+
+test "a press while a pulse is overdue chooses the picture that's relit" with scenarios {
+  with_wand(() => {
+    pictures = "red red red --press 360ms"
+    result = spin_ten(490, pictures, controller: `"relight": true`, sensor: losing([340]))
+    expect report_once_lit(result) == """
+               0.220s  picture 1
+               0.341s  dark: a pulse is overdue
+               0.380s  picture 2
+      sensor   0 bounces ignored, 0 strays ignored, 1 relight
+      columns  58 on time, 0 late, 0 missed
+      {steady_figures}
+      """
+  })
+}
+
+test "with one picture, a press changes nothing in the report" with scenarios {
+  with_wand(() => {
+    expect report_once_lit(spin_ten(410, "red --press 310ms --press 410ms"))
+      == "         0.220s  picture 1\ncolumns  48 on time, 0 late, 0 missed\n{steady_figures}"
+
+    // This link would get a column lit, if the press started its first shift early.
+    expect spin_ten(410, "red --press 0s", serial_hz: 115) == spin_ten(410, serial_hz: 115)
+  })
+}
+
+test "a press outside the run is refused, however many pictures there are" with scenarios {
+  with_wand(() => {
+    (pictures, time) = (each("red", "red red red"), each("411ms", "410001us", "25h"))
+    expect spin_ten(410, "{pictures} --press 100ms --press {time}")
+      == refusal("--press must be within the run, which ends at 0.410s")
+
+    // As with --at, a time can't be written with a minus sign.
+    expect spin_ten(410, "{pictures} --press -1us")
+      == refusal("--press has to be a length of time, such as 250ms, 30s or 1h30m (see --help)")
+  })
+}
+
+test "pack has no button" with scenarios {
+  with_wand(() => expect run_command("pack layout red -o out --press 0s").exit_code == 2)
+}

@@ -46,18 +46,19 @@ type Rig {
   outcome: Outcome = Outcome {},
 }
 
-// Runs the whole profile, and asks for the next picture each time that `hold` has passed. `watch`
-// is given spans that cover the run, in order.
+// Runs the whole profile, and asks for the next picture at each of the `presses`, and each time
+// that a picture has had its `hold`. `watch` is given spans that cover the run, in order.
 pub fn run(
   take reel: Reel,
   layout: Layout,
   profile: Profile,
   hold: Ticks,
+  presses: [Ticks],
   watch: fn(Span),
 ) -> Outcome {
   require hold > 0
 
-  playlist = Playlist(reel.pictures, hold)
+  playlist = Playlist(reel.pictures, hold, presses)
   var rotor = Rotor(profile)
   var rig = Rig {
     board: Board(reel, layout.controller, layout.serial_hz),
@@ -83,7 +84,7 @@ pub fn run(
 fn Rig.run_columns(edit self, step: Step, watch: fn(Span)) {
   var now = step.start, angle = step.start_angle
   while now < step.end {
-    if now == @playlist.next_change { @request_next_picture(now) }
+    while now == @playlist.next_change { @request_next_picture(now) }
     if now == @next_wake {
       @board.wake(now)
       @observe(now, angle)

@@ -33,9 +33,14 @@ fn labeled_reel(layout: Layout) -> Reel {
   reel
 }
 
-fn observe(layout: Layout, profile: Profile, hold: Int = 100 * ms) -> (Outcome, List<Flash>) {
+fn observe(
+  layout: Layout,
+  profile: Profile,
+  hold: Int = 100 * ms,
+  presses: [Ticks] = [],
+) -> (Outcome, List<Flash>) {
   var flashes = List<Flash>(), covered = 0
-  outcome = run(labeled_reel(layout), layout, profile, hold, span => {
+  outcome = run(labeled_reel(layout), layout, profile, hold, presses, span => {
     expect span.start == covered and span.end > span.start
     covered = span.end
     bytes = span.column else return
@@ -258,7 +263,7 @@ fn white_reel(layout: Layout) -> Reel {
 
 test "the wobble is measured at each of the columns that come due in one tick" {
   (layout, profile) = (finest_kit(), steady(3, 99_000.0))
-  outcome = run(white_reel(layout), layout, profile, 100 * ms, _ => {})
+  outcome = run(white_reel(layout), layout, profile, 100 * ms, [], _ => {})
   expect outcome.columns_due > 2 * layout.columns
   expect_wobble_of_all_columns(outcome, layout, profile)
 }
@@ -269,7 +274,8 @@ test "a turn whose first column is under half a tick long makes no empty span" {
   due = columns_due(layout, profile)
   expect due.any(column => column.index == 1 and due.has(Due { at: column.at, index: 0 }))
 
-  outcome = run(white_reel(layout), layout, profile, 100 * ms, span => expect span.start < span.end)
+  outcome =
+    run(white_reel(layout), layout, profile, 100 * ms, [], span => expect span.start < span.end)
   expect_wobble_of_all_columns(outcome, layout, profile)
 }
 
@@ -510,7 +516,7 @@ data Sight { start: Int, end: Int, start_angle: F64, end_angle: F64, column: Lis
 // Returns all that the eye is given.
 fn sights(layout: Layout, profile: Profile, hold: Int) -> (Outcome, List<Sight>) {
   var seen = List<Sight>()
-  outcome = run(labeled_reel(layout), layout, profile, hold, span => {
+  outcome = run(labeled_reel(layout), layout, profile, hold, [], span => {
     Span { start, end, start_angle, end_angle, .. } = span
     seen.push(Sight {
       start,
