@@ -23,10 +23,10 @@ fn steady(end_ms: Int, rpm: F64 = 1500.0) -> Profile {
 // A time for which one column stayed lit.
 data Flash { start: Int, end: Int, angle: F64, picture: Int, index: Int }
 
-// Returns three pictures whose bytes say which picture and column they are.
-fn labeled_reel(layout: Layout) -> Reel {
+// Returns pictures whose bytes say which picture and column they are.
+fn labeled_reel(layout: Layout, pictures: Size = 3) -> Reel {
   var reel = Reel(layout.format(), columns)
-  for picture in 0..3 {
+  for picture in 0..pictures {
     reel.add_picture((index, edit levels) => levels.copy_from([0x5a, u8(index), u8(picture)]))
   }
 
@@ -418,9 +418,27 @@ fn plain_turns(pulses: [Int], tuning: Tuning) -> List<PlainTurn> {
   turns
 }
 
+// Counts the presses up to this time, and the whole holds that fit around them.
+fn plain_picture(time: Int, hold: Int, presses: [Ticks]) -> Int {
+  var moves = 0, since = 0
+  for press in presses.filter(press => press <= time).sorted() {
+    if press > since { moves += (press - since - 1) / hold }
+    moves += 1
+    since = press
+  }
+
+  (moves + (time - since) / hold) % 3
+}
+
 // A half-shifted column would make the chain panic.
-fn expect_the_plain_rules(tuning: Tuning, link: Link, profile: Profile, hold: Int) {
-  (outcome, flashes) = observe(kit(tuning, link.hz), profile, hold)
+fn expect_the_plain_rules(
+  tuning: Tuning,
+  link: Link,
+  profile: Profile,
+  hold: Int,
+  presses: [Ticks] = [],
+) {
+  (outcome, flashes) = observe(kit(tuning, link.hz), profile, hold, presses)
   pulses = pulses_of(profile)
   turns = plain_turns(pulses, tuning)
   expect outcome.pulses == pulses.size and outcome.believed_pulses() == turns.size
@@ -433,7 +451,8 @@ fn expect_the_plain_rules(tuning: Tuning, link: Link, profile: Profile, hold: In
     end = min(next, deadline else start)
     turn = flashes.filter(flash => start <= flash.start < next)
     checked += turn.size
-    expect turn.all(flash => flash.end <= end and flash.picture == start / hold % 3)
+    picture = plain_picture(start, hold, presses)
+    expect turn.all(flash => flash.end <= end and flash.picture == picture)
     for k in 1..turn.size { expect turn[k - 1].index < turn[k].index }
 
     // With a link that keeps up, a turn that may be lit is, from its first column to its end.
@@ -511,12 +530,57 @@ test "however noise is filtered, the wobble is that of every column" (trial: Noi
   expect_wobble_of_all_columns(observe(layout, profile, trial.hold()).0, layout, profile)
 }
 
+// When a press comes. Most of these are ties, which times that are drawn freely would seldom make.
+type Press = at_ms(RunMs) | near_pulse(u8, Nudge) | after_holds(FewHolds, Nudge)
+type Nudge = Int where -1 <= it <= 1    // in ticks
+type FewHolds = Int where 0 <= it <= 2  // since the press before it in the list
+
+fn press_times(presses: [Press], profile: Profile, hold: Int) -> List<Ticks> {
+  pulses = pulses_of(profile)
+  var times = List<Ticks>()
+  for press in presses {
+    time = match press {
+      :at_ms(at) => at * ms
+      :near_pulse(number, nudge) => pulses[Int(number) % pulses.size] + nudge
+      :after_holds(holds, nudge) => (times.last() else 0) + holds * hold + nudge
+    }
+
+    times.push(time.clamp(0, profile.end()))
+  }
+
+  times
+}
+
+test "whenever the button is pressed, each turn shows just the picture last asked for" (
+  trial: NoisyTrial,
+  presses: List<Press>,
+) {
+  times = press_times(presses, trial.profile(), trial.hold())
+  expect_the_plain_rules(trial.tuning(), trial.base.link, trial.profile(), trial.hold(), times)
+}
+
+test "whenever the button is pressed, the wobble is the same" (
+  trial: NoisyTrial,
+  presses: List<Press>,
+) {
+  (layout, profile) = (kit(trial.tuning(), trial.base.link.hz), trial.profile())
+  times = press_times(presses, profile, trial.hold())
+  expect observe(layout, profile, trial.hold(), times).0.wobble
+    == observe(layout, profile, trial.hold()).0.wobble
+}
+
 data Sight { start: Int, end: Int, start_angle: F64, end_angle: F64, column: List<u8>? }
 
 // Returns all that the eye is given.
-fn sights(layout: Layout, profile: Profile, hold: Int) -> (Outcome, List<Sight>) {
+fn sights(
+  layout: Layout,
+  profile: Profile,
+  hold: Int,
+  presses: [Ticks],
+  pictures: Size = 3,
+) -> (Outcome, List<Sight>) {
   var seen = List<Sight>()
-  outcome = run(labeled_reel(layout), layout, profile, hold, [], span => {
+  outcome = run(labeled_reel(layout, pictures), layout, profile, hold, presses, span => {
     Span { start, end, start_angle, end_angle, .. } = span
     seen.push(Sight {
       start,
@@ -538,6 +602,7 @@ test "ignored pulses change nothing that's seen or measured" (
   bounces_us: [QuickBounce; 3],
   strays_ms: [MidTurnMs; 7],
   hold_ms: u8,
+  presses: List<Press>,
   seed: u8,
 ) {
   // Seven turns are painted from 220 ms on, each with a stray, and the last ends overdue.
@@ -549,11 +614,21 @@ test "ignored pulses change nothing that's seen or measured" (
 
   layout = kit(Tuning { debounce_us: 2000, max_strays: 7, relight: true }, link.hz / 2)
   hold = (Int(hold_ms) + 1) * ms
-  (clean_outcome, clean_sights) = sights(layout, clean, hold)
-  (noisy_outcome, noisy_sights) = sights(layout, noisy, hold)
+  times = press_times(presses, noisy, hold)
+  (clean_outcome, clean_sights) = sights(layout, clean, hold, times)
+  (noisy_outcome, noisy_sights) = sights(layout, noisy, hold, times)
   expect noisy_sights == clean_sights and clean_outcome.relights == 1
   expect noisy_outcome
     == Outcome { ..clean_outcome, pulses: 14 + 42 + 7, bounces_ignored: 42, strays_ignored: 7 }
+}
+
+test "with one picture, presses change nothing that's seen or measured" (
+  trial: NoisyTrial,
+  presses: List<Press>,
+) {
+  (layout, profile, hold) = (kit(trial.tuning(), trial.base.link.hz), trial.profile(), trial.hold())
+  expect sights(layout, profile, hold, press_times(presses, profile, hold), pictures: 1)
+    == sights(layout, profile, hold, [], pictures: 1)
 }
 
 type Halvings = Int where 0 <= it <= 20
