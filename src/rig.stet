@@ -84,7 +84,7 @@ pub fn run(
 fn Rig.run_columns(edit self, step: Step, watch: fn(Span)) {
   var now = step.start, angle = step.start_angle
   while now < step.end {
-    while now == @playlist.next_change { @request_next_picture(now) }
+    if now == @playlist.next_change { @request_next_picture(now) }
     if now == @next_wake {
       @board.wake(now)
       @observe(now, angle)
@@ -116,8 +116,9 @@ fn Rig.run_columns(edit self, step: Step, watch: fn(Span)) {
   }
 }
 
+// Several presses may be due at once.
 fn Rig.request_next_picture(edit self, now: Ticks) {
-  @playlist.advance()
+  while @playlist.next_change == now { @playlist.advance() }
   @board.request(@playlist.picture)
   @next_wake = now
 }
