@@ -35,6 +35,13 @@ sed 's/"at_ms": 6000/"at_ms": 3600000/' "$demo/motor.json" > hour.json
 grep -q ' 0 missed' report
 grep -q 'wobble   0\.07. degrees' report
 
+# A command line holds some tens of thousands of presses. These 20,002 come latest first and in
+# pairs, and end on the second of three pictures.
+presses=$(awk 'BEGIN { for (i = 20001; i >= 0; i--) printf "--press=%dus ", 500 * int(i / 2) }')
+timeout 60 "$PROGRAM" spin "$demo/layout.json" "$demo/motor.json" \
+  "$demo/clock.ppm" "$demo/clock.ppm" "$demo/planet.ppm" --hold 2s $presses > report
+grep 's  picture' report | tail -n 1 | grep -q 'picture 2'
+
 # A profile may list about as many set points and sensor faults as the run has turns. That takes
 # seconds, and would take minutes if each turn looked through a list.
 awk 'BEGIN {
