@@ -37,6 +37,28 @@ To write just the columns, as they'd go in the controller's flash:
 
 The file has each picture's columns in order, with no header. src/packing.stet describes a column's bits. With `-o /dev/stdout`, either command's output can be piped, and its report goes to standard error. The exit code is 2 for bad input, and 3 if the output can't be written.
 
+## The "next" button
+`--press TIME` presses the kit's button, which asks for the next picture without waiting for the hold to run out. Give it as often as you like, in any order, at any time from 0 to the run's end:
+
+    tmp/wand spin demo/layout.json demo/motor.json demo/clock.ppm demo/planet.ppm \
+      --hold 3s --press 500ms --press 2s
+
+The first press chooses the planet while the motor spins up. The second goes back to the clock, which is held until 5s. The report lists these changes like any others:
+
+    run      6.000s, 137 turns, 135 pulses
+             0.000s  dark: waiting for a steady speed
+             1.165s  picture 2
+             2.031s  picture 1
+             3.406s  dark: a pulse is overdue
+             3.486s  dark: waiting for a steady speed
+             3.685s  picture 1
+             5.032s  picture 2
+
+- **The picture appears at the start of the next painted turn,** here 31 ms after the press, since no turn mixes two pictures. Its whole `--hold` is counted from the press, and later holds follow on from there.
+- **Each press moves on by one** from the picture that was last asked for, whether or not that was seen, and after the last comes the first. So two presses in one turn, or at the same time, skip a picture.
+- **A press just as a hold runs out** takes that hold's place, so the pictures move on by one and not two.
+- **With only one picture,** a press changes nothing.
+
 ## A noisy sensor
 In demo/noisy-motor.json the sensor bounces twice after each pulse, fires once by mistake and loses one pulse. The demo kit never lights:
 
@@ -129,6 +151,11 @@ These are proved of the firmware on the simulated drivers, which power up lit an
 - An ignored pulse doesn't change what's lit, or when a shift ends.
 - No interrupt crashes or hangs.
 
+These are proved of src/playlist.stet, which chooses the picture to ask for. That the simulation gives it every `--press`, and passes each of its changes to the firmware on time, is only tested.
+- Each change moves on by exactly one picture, and after the last comes the first.
+- A change is due at the soonest press that's left, or a whole hold after the change before, whichever is first. If both come at once, they make one change.
+- With two pictures or more, each press makes one change: none is passed over or used twice. With one picture, presses make none.
+
 It's also proved that the report gives no wobble or offset for a run that counted no column as on time or late. That those counts match the lights is only tested.
 
 ### Where the proofs stop
@@ -143,6 +170,7 @@ The program stops if a level is too large for its bits, if there's no picture, o
 ## What's only tested
 - That the whole simulation keeps the rules. On generated motors, sensor faults and links, the lights are watched from outside and compared with a plain version of the rules, as are the counts of bounces, strays and relights.
 - That ignored pulses change nothing in the view or the wobble. Noisy runs are compared with the same runs without the noise.
+- That each turn shows the picture that the presses and holds last asked for. Generated presses, many within a tick of a pulse, a hold's end or each other, are compared with a plain count. They never change the measured wobble, and with one picture they change nothing at all.
 - That the picture stands still and the right way up. Generated pictures and arms are compared with a plain conversion, the packed bits with a shift register, and the eye's view with the demo's pictures.
 - That fine detail is blended, and how near the average is. Thin rings, stripes, spokes and generated pictures are compared with a plain version that follows rays through every pixel.
 - That the wobble is the real one. It's compared with the rotor's angle at every column that comes due, whether on time, late or missed.
