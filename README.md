@@ -131,30 +131,45 @@ There's one limit, which keeps packing to about a minute a picture. A picture is
 The firmware is src/controller.stet and what it imports. Its timer runs at 16 MHz, and its interrupts are taken to cost no time. An hour of the demo kit takes about two seconds to simulate.
 
 ## What's proved
-These are proved of the firmware, for any pulses and any answers from the drivers. Each limit on a turn or a pulse leaves room for the timer's rounding, which is 4 ticks (250 ns) at most.
-- Its first act at power-up is to put the lights out.
+A pulse is *believed* if it isn't ignored as a bounce or a stray, and turns are measured between believed pulses. A turn is *steady* if it and the one before are both in the speed range, and are within `steady_permille` of each other. A turn is *painted* if the firmware sets out to show its columns, though a slow link may still leave them dark. A *tick* of the timer is 62.5 ns, and the limits on a turn's length allow up to 4 ticks for rounding.
+
+These are proved of the firmware, for any pulses and any answers from the drivers.
+
+**What's lit**
+- The lights are put out at power-up.
 - A column is latched only after the drivers say that it's fully shifted, and only if it's the column that's due.
 - Whatever is lit belongs to the turn's picture, and only a believed pulse can change that picture.
-- An ignored pulse leaves the turn, its picture, its forecast and the alarm as they were, and sends nothing to the drivers.
-- A pulse is ignored as a bounce just if it comes less than `debounce_us` after the one before, which a whole turn in the speed range never does. Any other is ignored just if it comes in a painted turn, too soon to end a steady one, and the count of strays is under `max_strays`. Each of those is counted, and one too many puts the lights out. That the count starts again at just the right times is only tested.
-- An overdue pulse starts a painted turn just if `relight` is on, the overdue turn wasn't itself relit, and half of the gap would have been a steady turn. That half then counts as the last turn, here and below.
-- Nothing is lit unless the last `steady_turns` turns between believed pulses were all in range, and each was close to the one before. If they were, and none of their pulses was later than the two turns before it allow, a turn is painted. So a motor that settles at a speed in the range is painted however the controller is tuned, as long as the believed pulses measure each turn to within a tick.
-- The forecast turn is the last one plus `trend_percent` of its change, or with no trend at a relight. Its pulse is overdue from the first tick that's more than `overdue_permille` later, which is less than twice the last turn's length after the last believed pulse.
-- While it paints, the controller's alarm is never set later than that moment, and a wake from then on puts the lights out.
-- Columns come due in order, each within 9/16 of a timer tick (35 ns) of where the forecast puts it. src/sweep.stet gives that curve.
-- After each interrupt but an ignored pulse, the link has been given the next column, unless the one that's due is still on its way.
 - The bytes that are sent for a column are the levels that were packed for that column of that picture, in the format of src/packing.stet. Adding a picture changes no earlier one.
+
+**When the lights come on and go out**
+- Nothing is lit unless the last `steady_turns` turns were all steady.
+- If they were, and none of their pulses was overdue by the two turns before it, the next turn is painted.
+- So however the controller is tuned, a motor that settles at a speed in the range is painted, as long as each turn is measured to within a tick. A sensor with jitter is less exact than that, and tight settings can keep it dark.
+- The forecast for a turn is the last turn's length, plus `trend_percent` of its change from the one before.
+- A pulse is overdue once it's more than `overdue_permille` later than forecast. That's always before the last turn could have been made twice.
+- The firmware sets its alarm for that moment or sooner, and puts the lights out when it's woken then or later.
+
+**When columns come due**
+- They come due in order, each within 9/16 of a tick (35 ns) of where the forecast puts it. src/sweep.stet gives that curve.
+- The link is kept a column ahead. After each believed pulse, alarm or end of a shift, it has been given the next column, unless the one that's due is still on its way.
+
+**With a noisy sensor**
+- A pulse is a bounce exactly when it comes less than `debounce_us` after the one before. A whole turn in the speed range is never that short.
+- Any other pulse is a stray exactly when it comes in a painted turn, too soon to end a steady one, and the count of strays is under `max_strays`. Each stray is counted, and one too many puts the lights out. That the count starts again at just the right times is only tested.
+- An ignored pulse leaves the turn, its picture, its forecast and the alarm as they were, and sends nothing to the drivers.
+- An overdue pulse starts a painted turn exactly when `relight` is on, the overdue turn wasn't itself relit, and half of the gap would have been a steady turn. That half is then the forecast, and counts as the last turn in the rules above.
 
 These are proved of the firmware on the simulated drivers, which power up lit and full of junk.
 - The lights are dark, or show exactly the bytes of the column that's due.
-- Nothing is latched during a shift, and neither a wake nor a believed pulse leaves the due column dark if it's fully shifted.
+- Nothing is latched during a shift.
+- No believed pulse, alarm or end of a shift leaves the due column dark if it's fully shifted.
 - An ignored pulse doesn't change what's lit, or when a shift ends.
-- No interrupt crashes or hangs.
+- No pulse, alarm or end of a shift makes it crash or hang. For a request for another picture, that's only tested.
 
-These are proved of src/playlist.stet, which chooses the picture to ask for. That the simulation gives it every `--press`, and passes each of its changes to the firmware on time, is only tested.
-- Each change moves on by exactly one picture, and after the last comes the first.
-- A change is due at the soonest press that's left, or a whole hold after the change before, whichever is first. If both come at once, they make one change.
-- With two pictures or more, each press makes one change: none is passed over or used twice. With one picture, presses make none.
+These are proved of src/playlist.stet, which chooses the picture to ask for. A picture that's asked for isn't always seen, since it has to wait for the next painted turn. That the simulation gives the playlist every `--press`, and passes each request to the firmware on time, is only tested.
+- Each request moves on by exactly one picture, and after the last comes the first.
+- A request is due at the next press, or a whole hold after the request before, whichever is first. If both come at once, they make one request.
+- With two pictures or more, each press makes one request: none is passed over or used twice. With one picture, presses make none.
 
 It's also proved that the report gives no wobble or offset for a run that counted no column as on time or late. That those counts match the lights is only tested.
 
