@@ -42,3 +42,59 @@ These look deliberate, and aren't counted as bugs. Each was tried on the demo la
 - Odd times for `--press` and `--hold`. Pictures and layouts that were cut short, given twice over or oddly written. An `--out` that was an input by a link, a dangling link, a folder, a pipe or an appended file.
 - Steady false pulses on a stalled wand, a false pulse halfway around each turn, and a link that's too slow. All did what the documents say.
 - A whole day's run (26 s), 150 views (2 s), and 4,096 lights with 16,384 columns at `--size 4096` (5 s).
+
+## 2027-01-07, at c8614b9
+This looked where the review above didn't. Two more bugs were found, both in the eye's view. None was found in the wobble, the counts of columns, the packed columns or the handling of files. No code has changed, so the bug above is still open.
+
+After `stet build`, these show both:
+
+    echo 'P2 1 1 1 1' > tmp/white.pgm
+    echo '{"speed": [{"at_ms": 0, "rpm": 1500}, {"at_ms": 1000, "rpm": 1500}]}' > tmp/even.json
+    kit='"columns": 360, "bits": 4, "serial_hz": 100000000, "light_mm": 1'
+    arm='"lights": 64, "first_mm": 1.5, "last_mm": 127.5'
+    echo "{$kit, \"arms\": [{$arm}]}" > tmp/one.json
+    echo "{$kit, \"arms\": [{$arm}, {$arm, \"degrees\": 180}]}" > tmp/two.json
+    tmp/main spin tmp/one.json tmp/even.json tmp/white.pgm -o tmp/one.png --size 128
+    tmp/main spin tmp/two.json tmp/even.json tmp/white.pgm -o tmp/two.png --size 128
+    echo '{"speed": [{"at_ms": 0, "rpm": 1500}, {"at_ms": 505, "rpm": 1500},
+                     {"at_ms": 506, "rpm": 0}, {"at_ms": 1000, "rpm": 0}],
+           "sensor": {"false_pulses_ms": ['"$(seq -s, 540 40 980)"']}}' > tmp/jam.json
+    tmp/main spin demo/layout.json tmp/jam.json tmp/white.pgm -o tmp/jam.png
+
+### Bug: arms whose lights share the same rings make the view too bright
+The second arm of two.json follows exactly the rings of the first. On both kits, the rings cover half of the disc.
+
+- **The right answer:** two.png is the same as one.png, an even gray of 188, which is half of white's light. NOTES.md says that "where several lights have passed, they are averaged". At `--size 2048`, both kits do give half.
+- **What the program did:** one.png is 188, but two.png is 255, as if there were no gaps between the rings. So a designer who compares layouts is shown gaps filled by an arm that doesn't fill them.
+
+It shows at the default size too. These are the mean amounts of light in the middle of a white picture's view, with identical arms spaced evenly. The right answer in each row is the one for one arm.
+
+| Each arm's lights | `--size` | 1 arm | 2 arms | 4 arms |
+|-|-|-|-|-|
+| 256 of 1 mm, from 1.5 to 511.5 mm | 512 | 0.50 | 1.00 | 1.00 |
+| 128 of 1 mm, from 3.5 to 511.5 mm | 128 | 0.25 | 0.50 | 1.00 |
+| The demo kit's first arm | 512 | 0.40 | 0.46 | 0.49 |
+
+### Bug: a wand that has stalled with its lights on is shown as dark
+In jam.json the rotor stops at 506 ms, and the sensor goes on firing. The report rightly has the white picture lit from 0.220s to the end.
+
+- **The right answer:** a still bar of lit lights, since SPEC.md promises "what an eye would see".
+- **What the program did:** every pixel of jam.png is 0, as for a run whose lights never came on. So the view hides the very case that rule 4 of NOTES.md warns of.
+
+If the rotor creeps at 5 rpm in place of 0, the brightest pixel is 255. At 1 rpm it's 215, and at 0.1 rpm it's 74. It needs no faulty sensor: without `sensor`, the lights stay on until 0.541s, yet `--at 535ms --persistence 25ms` is all black.
+
+### For the owner to decide
+These follow the written rules or are too contrived, and aren't counted as bugs.
+- **May dithering drop a small detail altogether?** Rule 7 says "never dropped". One white pixel in a 1024-pixel picture was put under the middle of each of the demo kit's 64 lights in turn, and 26 of those pictures packed to all zeros. With `"bits": 1`, a line one pixel wide in a 256-pixel picture has gaps.
+- **Should README.md warn that `relight` and `max_strays` can mistake the motor for the sensor?** On demo/noisy-layout.json with a perfect sensor, a fall from 1500 to 750 rpm at 500 ms is relit at 0.580s, and painted at twice the real speed. A rise to 1600 rpm between 500 and 510 ms is reported as "1 stray ignored" and "a pulse is overdue", though the pulse came early.
+- **Should the sensor's warning be given once the lights have been on?** On the demo kit at 1500 rpm, a false pulse every 40 ms from 310 ms leaves it lit for 90 ms of a 10 s run. The report has 493 pulses in 250 turns, a wobble of 0.000 degrees and no warning.
+- **Should a sensor fault after the run's end be refused, as a press is?** A false pulse at 6300 ms in a 1 s run is accepted, so a slip for 630 looks like a kit that copes.
+- **Is "about a minute a picture" a promise for every layout?** A picture 1 pixel wide and 49,152 high took 162 s to pack, on 2 columns and 4,096 lights that all sit on the hub. That's under a third of README.md's limit.
+
+### What was tried
+- 1,000 random runs against a separate model of the wobble, the offset and the columns that are on time, late or missed. They had changing speeds, dropouts, varied tunings, and links from 0.3 to 20 times the speed needed. All matched.
+- The wobble of the fastest wander, 50 percent at 500 Hz, against its formula. It's 2.6 percent low (0.987 degrees for 1.013).
+- 200 random pictures and layouts against a separate sampling of each patch. They had all four formats, 16-bit samples, every depth, reversed arms and lights across the hub. All were within a level, give or take 0.2 percent of full brightness.
+- Eight large packing jobs, five of them near README.md's limit. They took 1 to 56 s.
+- 100 views drawn among others, with repeated and overlapping times, and then alone. Each was the same both ways.
+- Pipes as inputs, the program piped into itself, odd file names, an `--out` with a hard link or with `..` after a link, a write cut short by a size limit, and a closed or full standard output. No input or earlier output was harmed.
