@@ -4,28 +4,12 @@ import json
 import math
 import os
 import pathlib
-import struct
 import subprocess
-import zlib
+
+from png_file import read_png
 
 DEMO = pathlib.Path(__file__).resolve().parent.parent / "demo"
 SIZE = 112  # as wide as the demo's pictures
-
-
-def read_png(path):
-    """Returns the rows of an unfiltered RGB picture, after checking every checksum."""
-    data, at, chunks = pathlib.Path(path).read_bytes(), 8, {}
-    assert data[:8] == b"\x89PNG\r\n\x1a\n"
-    while at < len(data):
-        (size,) = struct.unpack_from(">I", data, at)
-        body = data[at + 4 : at + 8 + size]
-        assert struct.unpack_from(">I", data, at + 8 + size) == (zlib.crc32(body),)
-        chunks[body[:4]] = chunks.get(body[:4], b"") + body[4:]
-        at += 12 + size
-    width, height = struct.unpack_from(">II", chunks[b"IHDR"])
-    raw, stride = zlib.decompress(chunks[b"IDAT"]), 1 + 3 * width
-    assert len(raw) == height * stride and not any(raw[::stride])
-    return [raw[y * stride + 1 : (y + 1) * stride] for y in range(height)]
 
 
 def difference(view, name):

@@ -1,0 +1,37 @@
+#!/usr/bin/env python3
+"""Reads back the views of gray pictures, on kits and motors that are hard to draw."""
+import json
+import os
+import pathlib
+import subprocess
+
+from png_file import read_png
+
+EVEN = {"speed": [{"at_ms": 0, "rpm": 1500}, {"at_ms": 1000, "rpm": 1500}]}
+WHITE = b"P2 1 1 1 1\n"
+
+
+def view(layout, motor, picture, *options):
+    """Returns the view's rows, with one level for each pixel."""
+    pathlib.Path("layout.json").write_text(json.dumps(layout))
+    pathlib.Path("motor.json").write_text(json.dumps(motor))
+    pathlib.Path("picture.pgm").write_bytes(picture)
+    command = [os.environ["PROGRAM"], "spin", "layout.json", "motor.json", "picture.pgm"]
+    subprocess.run([*command, "-o", "view.png", *options], check=True, capture_output=True)
+    rows = read_png("view.png")
+    assert all(row[0::3] == row[1::3] == row[2::3] for row in rows)
+    return [row[::3] for row in rows]
+
+
+def middle(rows):
+    """Returns the middle 64 by 64 pixels of a view that's 128 across."""
+    return [level for row in rows[32:96] for level in row[32:96]]
+
+
+# These rings cover half of the disc, and a second arm on the same rings fills none of the gaps.
+arm = {"lights": 64, "first_mm": 1.5, "last_mm": 127.5}
+kit = {"columns": 360, "bits": 4, "serial_hz": 100_000_000, "light_mm": 1}
+two_arms = view({**kit, "arms": [arm, {**arm, "degrees": 180}]}, EVEN, WHITE, "--size=128")
+gray = sum(middle(two_arms)) / 64**2
+assert abs(gray - 188) <= 3, gray
+assert two_arms == view({**kit, "arms": [arm]}, EVEN, WHITE, "--size=128")
