@@ -7,9 +7,9 @@ const tip = Arm { lights: 1, first_mm: 30.0, last_mm: 30.0 }
 const red: [u8] = [0, 0, 255]
 const black: [u8; 3] = [0, 0, 0]
 
-fn drawn(layout: Layout, arcs: [Arc]) -> Image {
-  var sheet = new_sheet(1, 64)
-  draw(edit sheet, 0, 64, layout, arcs)
+fn drawn(layout: Layout, arcs: [Arc], size: Pixels = 64) -> Image {
+  var sheet = new_sheet(1, size)
+  draw(edit sheet, 0, size, layout, arcs)
   sheet
 }
 
@@ -125,6 +125,59 @@ test "each light is a round ring, as wide as the light and centered on the hub" 
         expect (Int(level) - Int(to_srgb(F32(cover)))).abs() <= 1
       }
     }
+  }
+}
+
+type SmallSize = Int where 16 <= it <= 80
+type Place = Int where 0 <= it <= 24      // in quarters of a millimeter
+type LampWidth = Int where 1 <= it <= 12  // the same
+
+// An arm with one light. Places are few, so that rings are often shared, wholly or partly.
+data Lamp { place: Place, angle: Sixtyfourths, levels: [u8; 3] }
+type Lamps = List<Lamp> where 1 <= it.size <= 5
+
+fn kit_of(lamps: Lamps, width: LampWidth) -> Layout {
+  arms = lamps.map(lamp => Arm {
+    degrees: 360.0 * F64(lamp.angle) / 64.0,
+    lights: 1,
+    first_mm: F64(lamp.place) / 4.0,
+    last_mm: F64(lamp.place) / 4.0,
+  })
+
+  Layout { ..layout_of(arms), light_mm: F64(width) / 4.0 }
+}
+
+fn column_of(lamps: Lamps) -> List<u8> { lamps.flat_map(lamp => copy lamp.levels[..]).reversed() }
+
+fn to_light(level: u8) -> F64 {
+  value = F64(level) / 255.0
+  if value <= 0.04045 { value / 12.92 } else { ((value + 0.055) / 1.055).pow(2.4) }
+}
+
+// The plain version adds up hoops an eighth of a millimeter wide. Each is in a ring or out of it.
+test "at any size, a view holds the light of its rings, averaged where they overlap" (
+  lamps: Lamps,
+  width: LampWidth,
+  size: SmallSize,
+) {
+  (layout, column) = (kit_of(lamps, width), column_of(lamps))
+  arcs = [0.0, 0.5].map(from => Arc { from, to: from + 0.5, column: column[..] })
+  image = drawn(layout, arcs, size)
+  square_mm = (2.0 * layout.radius_mm() / F64(size)).powi(2)
+  for channel in 0..3 {
+    var expected = 0.0, seen = 0.0
+    for hoop in 0..64 {
+      over = lamps.filter(lamp => (2 * hoop + 1 - 4 * lamp.place).abs() < 2 * width)
+      for lamp in over {
+        area = tau * (F64(hoop) + 0.5) / 64.0
+        expected += area * F64(lamp.levels[channel]) / 255.0 / F64(over.size)
+      }
+    }
+
+    for rgb in image.rgb.chunks(3) { seen += square_mm * to_light(rgb[channel]) }
+
+    // The faintest light is rounded to a few levels, which takes the second allowance.
+    expect seen.is_near(expected, 0.03 * expected + 0.0001 * layout.radius_mm().powi(2))
   }
 }
 
