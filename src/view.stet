@@ -3,7 +3,7 @@
 // wobbles is blurred, and one that was dark for some of the time is dim.
 import math { tau }
 import ./eye { Arc }
-import ./layout { Arm, Layout }
+import ./layout { Layout }
 import ./packing { channels_per_light }
 import ./picture { Color }
 import ./png { Image }
@@ -41,54 +41,94 @@ fn to_srgb(light: F32) -> u8 {
 
 // A picture in polar form. Band n is from n to n + 1 pixels from the hub, and is split into
 // sectors.
-type Disc { sectors: Size, bands: List<List<Spot>> }
+type Disc { sectors: Size, bands: List<List<Color>> }
 
 // `cover` is how many lights' worth have passed over it, since lights may overlap.
-type Spot { color: Color = [0.0; 3], cover: F32 = 0.0 }
+data Spot { color: [F64; 3] = [0.0; 3], cover: F64 = 0.0 }
 
+fn Spot.add(edit self, other: Spot, times: F64) {
+  for channel in 0..3 { @color[channel] += times * other.color[channel] }
+  @cover += times * other.cover
+}
+
+// `turns` is its arm's angle.
+data Light { radius_mm: F64, turns: F64, first_channel: Size }
+
+// Where a light's ring begins or ends, on the way out from the hub.
+data Edge { radius_mm: F64, begins: Bool, light: Light }
+
+fn ring_edges(layout: Layout) -> List<Edge> {
+  var edges = List<Edge>(), first_channel = 0
+  for arm in layout.arms {
+    for number in 0..arm.lights {
+      light = Light { radius_mm: arm.radius_mm(number), turns: arm.turns(), first_channel }
+      inner = max(0.0, light.radius_mm - layout.light_mm / 2.0)
+      edges.push(Edge { radius_mm: inner, begins: true, light })
+      edges.push(Edge { radius_mm: light.radius_mm + layout.light_mm / 2.0, begins: false, light })
+      first_channel += channels_per_light
+    }
+  }
+
+  edges.sorted_by(edge => (edge.radius_mm, edge.begins))
+}
+
+// The same lights pass all the way from one edge to the next, so that's where they're averaged.
+// Within a whole pixel, lights that overlap couldn't be told from lights side by side.
 fn expose(layout: Layout, arcs: [Arc], size: Pixels) -> Disc {
   sectors = 4 * size
-  blank = List.filled(sectors, Spot {})
-  var disc = Disc { sectors, bands: List.filled(size / 2, blank) }
+  blank = List.filled(sectors, [F32(0); 3])
+  var disc = Disc { sectors, bands: List.filled(size.ceil_div(2), blank) }
 
-  format = layout.format()
-  pixels_per_mm = F64(disc.bands.size) / layout.radius_mm()
-  width = layout.light_mm * pixels_per_mm
-  var ring = List.filled(sectors, Spot {}), first_channel = 0
-  for arm in layout.arms {
-    passes = sum_along(arcs, arm, sectors, _ => 1.0)
-    reached = passes.map(count => min(1.0, count))
-    for light in 0..arm.lights {
-      radius = arm.radius_mm(light) * pixels_per_mm
-      smear = width / (tau * max(radius, width / tau))
-      for sector, cover in blur(reached, smear) { ring[sector].cover = F32(cover) }
-      for channel in 0..channels_per_light {
-        var amounts = sum_along(arcs, arm, sectors, arc => {
-          column = arc.column else return 0.0
-          F64(format.level(column, first_channel + channel)) / F64(format.full_level())
-        })
+  pixels_per_mm = F64(size) / 2.0 / layout.radius_mm()
+  var ring = List.filled(sectors, Spot {}), lights = 0, inner = 0.0
+  for edge in ring_edges(layout) {
+    outer = edge.radius_mm * pixels_per_mm
+    if lights > 0 and inner < outer { disc.add_ring(ring, inner, outer) }
+    inner = outer
 
-        for sector, edit amount in amounts { amount /= max(1.0, passes[sector]) }
-        for sector, amount in blur(amounts, smear) { ring[sector].color[channel] = F32(amount) }
+    change = if edge.begins { 1 } else { -1 }
+    lights += change
+    if lights == 0 {
+      ring.fill(Spot {})
+    } else {
+      // A trail is worked out again to take it away, since thousands of them may overlap.
+      for sector, spot in trail(layout, edge.light, arcs, sectors) {
+        ring[sector].add(spot, F64(change))
       }
-
-      disc.add_ring(ring, radius - width / 2.0, radius + width / 2.0)
-      first_channel += channels_per_light
     }
   }
 
   disc
 }
 
+// Returns what one light leaves in each sector of its ring.
+fn trail(layout: Layout, light: Light, arcs: [Arc], sectors: Size) -> List<Spot> {
+  format = layout.format()
+  smear = layout.light_mm / max(tau * light.radius_mm, layout.light_mm)
+  passes = sum_along(arcs, light.turns, sectors, _ => 1.0)
+  var spots = blur(passes.map(count => min(1.0, count)), smear).map(cover => Spot { cover })
+  for channel in 0..channels_per_light {
+    var amounts = sum_along(arcs, light.turns, sectors, arc => {
+      column = arc.column else return 0.0
+      F64(format.level(column, light.first_channel + channel)) / F64(format.full_level())
+    })
+
+    for sector, edit amount in amounts { amount /= max(1.0, passes[sector]) }
+    for sector, amount in blur(amounts, smear) { spots[sector].color[channel] = amount }
+  }
+
+  spots
+}
+
 // For each sector, adds up the arcs' values, each times the share of the sector that it crosses.
 // An arc is under a turn long. It's entered as a step up and a step down, so its length costs
 // nothing.
-fn sum_along(arcs: [Arc], arm: Arm, sectors: Size, value_of: fn(Arc) -> F64) -> List<F64> {
+fn sum_along(arcs: [Arc], turns: F64, sectors: Size, value_of: fn(Arc) -> F64) -> List<F64> {
   var steps = List.filled(2 * sectors + 2, 0.0)
   for arc in arcs {
     value = value_of(arc)
     if value == 0.0 { continue }
-    angle = arc.from + arm.turns()
+    angle = arc.from + turns
     from = angle - angle.floor()
     add_step(edit steps, from * F64(sectors), value)
     add_step(edit steps, (from + (arc.to - arc.from)) * F64(sectors), -value)
@@ -129,11 +169,11 @@ fn blur(ring: [F64], turns: F64) -> List<F64> {
 
 fn Disc.add_ring(edit self, ring: [Spot], inner: F64, outer: F64) {
   for radius, edit band in @bands {
-    overlap = F32(min(outer, F64(radius + 1)) - max(inner, F64(radius)))
+    overlap = min(outer, F64(radius + 1)) - max(inner, F64(radius))
     if overlap <= 0.0 { continue }
-    for sector, edit spot in band {
-      spot.cover += overlap * ring[sector].cover
-      for channel in 0..3 { spot.color[channel] += overlap * ring[sector].color[channel] }
+    for sector, edit color in band {
+      weight = overlap / max(1.0, ring[sector].cover)
+      for channel in 0..3 { color[channel] += F32(weight * ring[sector].color[channel]) }
     }
   }
 }
@@ -147,9 +187,7 @@ fn Disc.color_at(self, x: F64, y: F64) -> Color {
   var color: Color = [0.0; 3]
   for (radius, share) in [(inner, 1.0 - past), (inner + 1, past)] {
     band = @bands.get(radius) else break  // Beyond the rim it's black.
-    spot = band[sector]
-    weight = share / max(1.0, spot.cover)
-    for channel in 0..3 { color[channel] += weight * spot.color[channel] }
+    for channel in 0..3 { color[channel] += share * band[sector][channel] }
   }
 
   color

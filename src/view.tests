@@ -1,3 +1,5 @@
+import ./layout { Arm }
+
 // At 64 pixels across, a millimeter is a pixel.
 fn layout_of(take arms: List<Arm>) -> Layout {
   Layout { columns: 4, bits: 8, serial_hz: 1, light_mm: 4.0, arms }
@@ -107,7 +109,7 @@ test "each sector gets the share of it that an arc crosses" (
     for at in start..start + length { expected[at % 64 / 8] += 3.0 / 8.0 }
   }
 
-  expect sum_along(arcs, tip, 8, _ => 3.0) == expected
+  expect sum_along(arcs, 0.0, 8, _ => 3.0) == expected
 }
 
 test "each light is a round ring, as wide as the light and centered on the hub" {
