@@ -7,6 +7,8 @@ import subprocess
 
 from png_file import read_png
 
+DEMO = pathlib.Path(__file__).resolve().parent.parent / "demo"
+DEMO_KIT = json.loads((DEMO / "layout.json").read_text())
 EVEN = {"speed": [{"at_ms": 0, "rpm": 1500}, {"at_ms": 1000, "rpm": 1500}]}
 WHITE = b"P2 1 1 1 1\n"
 
@@ -23,6 +25,11 @@ def view(layout, motor, picture, *options):
     return [row[::3] for row in rows]
 
 
+def upright(is_white):
+    """Returns a 512-pixel picture whose rows are all the same."""
+    return b"P5 512 512 255\n" + 512 * bytes(255 * is_white(x) for x in range(512))
+
+
 def middle(rows):
     """Returns the middle 64 by 64 pixels of a view that's 128 across."""
     return [level for row in rows[32:96] for level in row[32:96]]
@@ -35,3 +42,16 @@ two_arms = view({**kit, "arms": [arm, {**arm, "degrees": 180}]}, EVEN, WHITE, "-
 gray = sum(middle(two_arms)) / 64**2
 assert abs(gray - 188) <= 3, gray
 assert two_arms == view({**kit, "arms": [arm]}, EVEN, WHITE, "--size=128")
+
+# A line that's narrower than a pixel of the view is dimmer, and is seen in every row.
+fine_arm = {"lights": 256, "first_mm": 0.25, "last_mm": 127.75}
+fine = {"columns": 2048, "bits": 8, "serial_hz": 10**9, "light_mm": 0.5, "arms": [fine_arm]}
+line = upright(lambda x: x in (255, 256))
+brightest = [max(row) for row in view(fine, EVEN, line, "--size=128")]
+assert 120 <= min(brightest) and max(brightest) <= 155, brightest
+brightest = [max(row) for row in view(DEMO_KIT, EVEN, line, "--size=64")]
+assert 70 <= min(brightest), brightest
+
+# Stripes that are too fine for the view are an even gray.
+grays = middle(view(fine, EVEN, upright(lambda x: x % 4 in (0, 3)), "--size=128"))
+assert 175 <= min(grays) and max(grays) <= 200, (min(grays), max(grays))
