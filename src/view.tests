@@ -183,6 +183,123 @@ test "at any size, a view holds the light of its rings, averaged where they over
   }
 }
 
+// How far the rotor goes while the lights stay the same, and which of the lamps are on.
+data Stretch { length: Length, lit: [Bool; 5] }
+type Length = Int where 1 <= it <= 256  // in 1024ths of a turn
+type Stretches = List<Stretch> where 1 <= it.size <= 6
+
+// The stretches are repeated for just one turn.
+fn one_turn_of(stretches: Stretches, lamps: Lamps) -> List<Sweep> {
+  var sweeps = List<Sweep>(), at = 0
+  while at < 1024 {
+    stretch = stretches[sweeps.size % stretches.size]
+    end = min(at + stretch.length, 1024)
+    levels = List.filled_by(lamps.size, i => if stretch.lit[i] { lamps[i].levels } else { black })
+    sweeps.push(Sweep { from: F64(at) / 1024.0, to: F64(end) / 1024.0, levels })
+    at = end
+  }
+
+  sweeps
+}
+
+// An arc, with each lamp's levels in place of a packed column.
+data Sweep { from: F64, to: F64, levels: List<[u8; 3]> }
+
+// A plain version of what's seen at a point, which is in millimeters right and down from the hub.
+fn plain_point(layout: Layout, sweeps: [Sweep], x: F64, y: F64) -> [F64; 3] {
+  var sum = [0.0; 3], lights = 0.0
+  for light, arm in layout.arms {
+    if (x.hypot(y) - arm.first_mm).abs() > layout.light_mm / 2.0 { continue }
+    reach = min(0.5, layout.light_mm / 2.0 / (tau * arm.first_mm))
+    angle = (x.atan2(-y) / tau - arm.degrees / 360.0).floor_mod(1.0)
+    var shown = [0.0; 3], passes = 0.0
+    for sweep in sweeps {
+      for lap in -1..=1 {
+        over = min(sweep.to, angle + F64(lap) + reach) - max(sweep.from, angle + F64(lap) - reach)
+        if over <= 0.0 { continue }
+        passes += over
+        for channel, level in sweep.levels[light] { shown[channel] += over * F64(level) / 255.0 }
+      }
+    }
+
+    for channel in 0..3 { sum[channel] += shown[channel] / passes }
+    lights += 1.0
+  }
+
+  for edit amount in sum { amount /= max(1.0, lights) }
+  sum
+}
+
+// Takes 610 points of the pixel's square, on a lattice that has no two in a row or a column.
+fn plain_pixel(layout: Layout, sweeps: [Sweep], size: Pixels, x: Int, y: Int) -> [F64; 3] {
+  pixel_mm = 2.0 * layout.radius_mm() / F64(size)
+  var sum = [0.0; 3]
+  for i in 0..610 {
+    right = F64(x) + (F64(i) + 0.5) / 610.0 - F64(size) / 2.0
+    down = F64(y) + (F64(377 * i % 610) + 0.5) / 610.0 - F64(size) / 2.0
+    for channel, amount in plain_point(layout, sweeps, right * pixel_mm, down * pixel_mm) {
+      sum[channel] += amount / 610.0
+    }
+  }
+
+  sum
+}
+
+fn view_of(layout: Layout, sweeps: [Sweep], size: Pixels) -> Image {
+  columns = sweeps.map(sweep => sweep.levels.flat_map(rgb => copy rgb[..]).reversed())
+  arcs = List.filled_by(sweeps.size, i => Arc {
+    from: sweeps[i].from,
+    to: sweeps[i].to,
+    column: columns[i][..],
+  })
+
+  drawn(layout, arcs, size)
+}
+
+// Compares one row and one column of the view with the plain version.
+fn expect_plain_view(layout: Layout, sweeps: [Sweep], size: Pixels, line: Size) {
+  image = view_of(layout, sweeps, size)
+  for along in 0..size {
+    for (x, y) in [(along, line), (line, along)] {
+      for channel, amount in plain_pixel(layout, sweeps, size, x, y) {
+        expect to_light(pixel(image, x, y)[channel]).is_near(amount, 0.04)
+      }
+    }
+  }
+}
+
+test "at any size, each pixel shows the average light over its square" (
+  lamps: Lamps,
+  width: LampWidth,
+  stretches: Stretches,
+  size: SmallSize,
+  line: u8,
+) {
+  expect_plain_view(kit_of(lamps, width), one_turn_of(stretches, lamps), size, Int(line) % size)
+}
+
+test "a view is a larger one scaled down" (
+  lamps: Lamps,
+  width: LampWidth,
+  stretches: Stretches,
+  smaller: SmallSize,
+) {
+  (layout, sweeps) = (kit_of(lamps, width), one_turn_of(stretches, lamps))
+  (small, large) = (view_of(layout, sweeps, smaller), view_of(layout, sweeps, 2 * smaller))
+  for y in 0..smaller {
+    for x in 0..smaller {
+      for channel, level in pixel(small, x, y) {
+        var sum = 0.0
+        for i in 0..4 {
+          sum += to_light(pixel(large, 2 * x + i % 2, 2 * y + i / 2)[channel])
+        }
+
+        expect to_light(level).is_near(sum / 4.0, 0.04)
+      }
+    }
+  }
+}
+
 test "a flash is smeared over its light's width, and keeps its light" {
   var ring = List.filled(16, 0.0)
   ring[15] = 5.0
