@@ -2,6 +2,7 @@
 // A point's brightness is the average over the times that the light passed it, so a picture that
 // wobbles is blurred, and one that was dark for some of the time is dim.
 import math { tau }
+import ./canvas { Canvas }
 import ./eye { Arc }
 import ./layout { Layout }
 import ./packing { channels_per_light }
@@ -11,6 +12,10 @@ import ./png { Image }
 pub type Pixels = Int where 16 <= it <= 4096
 
 const views_per_row = 4
+
+// A ring has this many sectors whatever the view's size, so that every size shows the same picture.
+// One is a fifth of a pixel wide at the rim of the largest view.
+const sectors_per_ring = 65_536
 
 // Returns a black image with room for this many views.
 pub fn new_sheet(views: Size, size: Pixels) -> Image {
@@ -22,14 +27,12 @@ pub fn new_sheet(views: Size, size: Pixels) -> Image {
 
 // Draws the view with this number, counting from 0 and in rows.
 pub fn draw(edit sheet: Image, number: Size, size: Pixels, layout: Layout, arcs: [Arc]) {
-  disc = expose(layout, arcs, size)
+  canvas = expose(layout, arcs, size)
   (left, top) = (size * (number % views_per_row), size * (number / views_per_row))
-  middle = F64(size - 1) / 2.0
   for y in 0..size {
     for x in 0..size {
       at = 3 * ((top + y) * sheet.width + left + x)
-      color = disc.color_at(F64(x) - middle, F64(y) - middle)
-      for channel, amount in color { sheet.rgb[at + channel] = to_srgb(amount) }
+      for channel, amount in canvas.color_at(x, y) { sheet.rgb[at + channel] = to_srgb(amount) }
     }
   }
 }
@@ -39,16 +42,17 @@ fn to_srgb(light: F32) -> u8 {
   u8((255.0 * value + 0.5).to_int_clamped(0, 255))
 }
 
-// A picture in polar form. Band n is from n to n + 1 pixels from the hub, and is split into
-// sectors.
-type Disc { sectors: Size, bands: List<List<Color>> }
-
 // `cover` is how many lights' worth have passed over it, since lights may overlap.
 data Spot { color: [F64; 3] = [0.0; 3], cover: F64 = 0.0 }
 
 fn Spot.add(edit self, other: Spot, times: F64) {
   for channel in 0..3 { @color[channel] += times * other.color[channel] }
   @cover += times * other.cover
+}
+
+fn Spot.average(self) -> Color {
+  scale = 1.0 / max(1.0, @cover)
+  [F32(scale * @color[0]), F32(scale * @color[1]), F32(scale * @color[2])]
 }
 
 // `turns` is its arm's angle.
@@ -74,16 +78,16 @@ fn ring_edges(layout: Layout) -> List<Edge> {
 
 // The same lights pass all the way from one edge to the next, so that's where they're averaged.
 // Within a whole pixel, lights that overlap couldn't be told from lights side by side.
-fn expose(layout: Layout, arcs: [Arc], size: Pixels) -> Disc {
-  sectors = 4 * size
-  blank = List.filled(sectors, [F32(0); 3])
-  var disc = Disc { sectors, bands: List.filled(size.ceil_div(2), blank) }
-
+fn expose(layout: Layout, arcs: [Arc], size: Pixels) -> Canvas {
+  var canvas = Canvas(size)
   pixels_per_mm = F64(size) / 2.0 / layout.radius_mm()
-  var ring = List.filled(sectors, Spot {}), lights = 0, inner = 0.0
+  var ring = List.filled(sectors_per_ring, Spot {}), lights = 0, inner = 0.0
   for edge in ring_edges(layout) {
     outer = edge.radius_mm * pixels_per_mm
-    if lights > 0 and inner < outer { disc.add_ring(ring, inner, outer) }
+    if lights > 0 and inner < outer {
+      canvas.add_ring(ring.map(spot => spot.average()), inner, outer)
+    }
+
     inner = outer
 
     change = if edge.begins { 1 } else { -1 }
@@ -92,23 +96,21 @@ fn expose(layout: Layout, arcs: [Arc], size: Pixels) -> Disc {
       ring.fill(Spot {})
     } else {
       // A trail is worked out again to take it away, since thousands of them may overlap.
-      for sector, spot in trail(layout, edge.light, arcs, sectors) {
-        ring[sector].add(spot, F64(change))
-      }
+      for sector, spot in trail(layout, edge.light, arcs) { ring[sector].add(spot, F64(change)) }
     }
   }
 
-  disc
+  canvas
 }
 
 // Returns what one light leaves in each sector of its ring.
-fn trail(layout: Layout, light: Light, arcs: [Arc], sectors: Size) -> List<Spot> {
+fn trail(layout: Layout, light: Light, arcs: [Arc]) -> List<Spot> {
   format = layout.format()
   smear = layout.light_mm / max(tau * light.radius_mm, layout.light_mm)
-  passes = sum_along(arcs, light.turns, sectors, _ => 1.0)
+  passes = sum_along(arcs, light.turns, sectors_per_ring, _ => 1.0)
   var spots = blur(passes.map(count => min(1.0, count)), smear).map(cover => Spot { cover })
   for channel in 0..channels_per_light {
-    var amounts = sum_along(arcs, light.turns, sectors, arc => {
+    var amounts = sum_along(arcs, light.turns, sectors_per_ring, arc => {
       column = arc.column else return 0.0
       F64(format.level(column, light.first_channel + channel)) / F64(format.full_level())
     })
@@ -165,30 +167,4 @@ fn blur(ring: [F64], turns: F64) -> List<F64> {
   }
 
   blurred
-}
-
-fn Disc.add_ring(edit self, ring: [Spot], inner: F64, outer: F64) {
-  for radius, edit band in @bands {
-    overlap = min(outer, F64(radius + 1)) - max(inner, F64(radius))
-    if overlap <= 0.0 { continue }
-    for sector, edit color in band {
-      weight = overlap / max(1.0, ring[sector].cover)
-      for channel in 0..3 { color[channel] += F32(weight * ring[sector].color[channel]) }
-    }
-  }
-}
-
-// The point is in pixels from the hub, to the right and down. It blends the two nearest bands.
-fn Disc.color_at(self, x: F64, y: F64) -> Color {
-  sector = ((x.atan2(-y) / tau + 1.0) * F64(@sectors)).to_int_clamped(0, 2 * @sectors) % @sectors
-  position = max(0.0, (x * x + y * y).sqrt() - 0.5)
-  inner = position.to_int() else panic("pixels are finite")
-  past = F32(position - F64(inner))
-  var color: Color = [0.0; 3]
-  for (radius, share) in [(inner, 1.0 - past), (inner + 1, past)] {
-    band = @bands.get(radius) else break  // Beyond the rim it's black.
-    for channel in 0..3 { color[channel] += share * band[sector][channel] }
-  }
-
-  color
 }

@@ -112,6 +112,18 @@ test "each sector gets the share of it that an arc crosses" (
   expect sum_along(arcs, 0.0, 8, _ => 3.0) == expected
 }
 
+// Returns how much of a pixel is within this many pixels of the hub, by cutting it into strips.
+fn share_within(radius: F64, x: Int, y: Int) -> F64 {
+  (a, b) = (F64(max(x - 32, 31 - x)), F64(max(y - 32, 31 - y)))
+  var share = 0.0
+  for strip in 0..100 {
+    across = min(a, b) + (F64(strip) + 0.5) / 100.0
+    share += (max(0.0, radius * radius - across * across).sqrt() - max(a, b)).clamp(0.0, 1.0)
+  }
+
+  share / 100.0
+}
+
 test "each light is a round ring, as wide as the light and centered on the hub" {
   // The lights are red, green and blue. The rim is 16 mm out, so a millimeter is two pixels.
   arm = Arm { lights: 3, first_mm: 3.0, last_mm: 15.0 }
@@ -120,11 +132,10 @@ test "each light is a round ring, as wide as the light and centered on the hub" 
   image = drawn(Layout { ..layout_of([arm]), light_mm: 2.0 }, arcs)
   for y in 0..64 {
     for x in 0..64 {
-      distance = ((F64(x) - 31.5).powi(2) + (F64(y) - 31.5).powi(2)).sqrt()
       for channel, level in pixel(image, x, y) {
-        // A ring is 4 pixels wide, and fades over the one pixel that's centered on its edge.
-        cover = (2.5 - (distance - F64(6 + 12 * channel)).abs()).clamp(0.0, 1.0)
-        expect (Int(level) - Int(to_srgb(F32(cover)))).abs() <= 1
+        radius = F64(6 + 12 * channel)
+        cover = share_within(radius + 2.0, x, y) - share_within(radius - 2.0, x, y)
+        expect to_light(level).is_near(cover, if cover == 0.0 or cover == 1.0 { 0.0 } else { 0.01 })
       }
     }
   }
@@ -178,8 +189,9 @@ test "at any size, a view holds the light of its rings, averaged where they over
 
     for rgb in image.rgb.chunks(3) { seen += square_mm * to_light(rgb[channel]) }
 
-    // The faintest light is rounded to a few levels, which takes the second allowance.
-    expect seen.is_near(expected, 0.03 * expected + 0.0001 * layout.radius_mm().powi(2))
+    // However faint it is, each pixel may be rounded by half of the first level.
+    rounding = to_light(1) / 2.0 * square_mm * F64(size * size)
+    expect seen.is_near(expected, 0.03 * expected + rounding)
   }
 }
 
