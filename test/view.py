@@ -1,6 +1,7 @@
 #!/usr/bin/env python3
 """Reads back the views of gray pictures, on kits and motors that are hard to draw."""
 import json
+import math
 import os
 import pathlib
 import subprocess
@@ -55,3 +56,25 @@ assert 70 <= min(brightest), brightest
 # Stripes that are too fine for the view are an even gray.
 grays = middle(view(fine, EVEN, upright(lambda x: x % 4 in (0, 3)), "--size=128"))
 assert 175 <= min(grays) and max(grays) <= 200, (min(grays), max(grays))
+
+
+def expect_still_bar(rows):
+    """Expects the demo kit's lights, at 49.5 degrees past the index, and nothing beside them."""
+    pixels_per_mm = 256 / 127.8
+    right, down = math.sin(math.radians(49.5)), -math.cos(math.radians(49.5))
+    for mm in [*range(1, 126, 4), *range(-127, -2, 4)]:
+        x, y = 256 + mm * pixels_per_mm * right, 256 + mm * pixels_per_mm * down
+        assert rows[int(y)][int(x)] >= 200, mm
+    for y, row in enumerate(rows):
+        for x, level in enumerate(row):
+            beside = abs((x - 255.5) * down - (y - 255.5) * right) / pixels_per_mm
+            assert level == 0 or beside < 3, (x, y)
+
+
+# The rotor jams with its lights on. They stay on until a pulse is overdue, or for good if the
+# sensor goes on firing.
+jam = {"speed": [{"at_ms": ms, "rpm": 1500 if ms < 506 else 0} for ms in (0, 505, 506, 1000)]}
+firing = {**jam, "sensor": {"false_pulses_ms": list(range(540, 1000, 40))}}
+expect_still_bar(view(DEMO_KIT, firing, WHITE))
+expect_still_bar(view(DEMO_KIT, jam, WHITE, "--at=535ms", "--persistence=25ms"))
+assert not any(map(any, view(DEMO_KIT, jam, WHITE)))
