@@ -1,4 +1,6 @@
+import ./eye { Eye }
 import ./layout { Arm }
+import ./rig { Span }
 
 // At 64 pixels across, a millimeter is a pixel.
 fn layout_of(take arms: List<Arm>) -> Layout {
@@ -200,22 +202,34 @@ data Stretch { length: Length, lit: [Bool; 5] }
 type Length = Int where 1 <= it <= 256  // in 1024ths of a turn
 type Stretches = List<Stretch> where 1 <= it.size <= 6
 
+fn levels_of(lamps: Lamps, lit: [Bool; 5]) -> List<[u8; 3]> {
+  List.filled_by(lamps.size, i => if lit[i] { lamps[i].levels } else { black })
+}
+
 // The stretches are repeated for just one turn.
 fn one_turn_of(stretches: Stretches, lamps: Lamps) -> List<Sweep> {
   var sweeps = List<Sweep>(), at = 0
   while at < 1024 {
     stretch = stretches[sweeps.size % stretches.size]
     end = min(at + stretch.length, 1024)
-    levels = List.filled_by(lamps.size, i => if stretch.lit[i] { lamps[i].levels } else { black })
-    sweeps.push(Sweep { from: F64(at) / 1024.0, to: F64(end) / 1024.0, levels })
+    levels = levels_of(lamps, stretch.lit)
+    sweeps.push(Sweep { from: F64(at) / 1024.0, to: F64(end) / 1024.0, ticks: 1, levels })
     at = end
   }
 
   sweeps
 }
 
-// An arc, with each lamp's levels in place of a packed column.
-data Sweep { from: F64, to: F64, levels: List<[u8; 3]> }
+// A span of the run, with each lamp's levels in place of a packed column.
+data Sweep { from: F64, to: F64, ticks: Size, levels: List<[u8; 3]> }
+
+fn Sweep.share_between(self, low: F64, high: F64) -> F64 {
+  if @from == @to {
+    return if low <= @from < high { 1.0 } else { 0.0 }
+  }
+
+  max(0.0, min(@to, high) - max(@from, low)) / (@to - @from)
+}
 
 // A plain version of what's seen at a point, which is in millimeters right and down from the hub.
 fn plain_point(layout: Layout, sweeps: [Sweep], x: F64, y: F64) -> [F64; 3] {
@@ -226,14 +240,17 @@ fn plain_point(layout: Layout, sweeps: [Sweep], x: F64, y: F64) -> [F64; 3] {
     angle = (x.atan2(-y) / tau - arm.degrees / 360.0).floor_mod(1.0)
     var shown = [0.0; 3], passes = 0.0
     for sweep in sweeps {
-      for lap in -1..=1 {
-        over = min(sweep.to, angle + F64(lap) + reach) - max(sweep.from, angle + F64(lap) - reach)
-        if over <= 0.0 { continue }
+      // A pass counts once, or once for each millisecond that it takes.
+      weight = max((sweep.to - sweep.from) / (2.0 * reach), F64(sweep.ticks) / 16_000.0)
+      for lap in -1..=3 {
+        over = weight * sweep.share_between(angle + F64(lap) - reach, angle + F64(lap) + reach)
+        if over == 0.0 { continue }
         passes += over
         for channel, level in sweep.levels[light] { shown[channel] += over * F64(level) / 255.0 }
       }
     }
 
+    if passes == 0.0 { continue }
     for channel in 0..3 { sum[channel] += shown[channel] / passes }
     lights += 1.0
   }
@@ -258,14 +275,16 @@ fn plain_pixel(layout: Layout, sweeps: [Sweep], size: Pixels, x: Int, y: Int) ->
 }
 
 fn view_of(layout: Layout, sweeps: [Sweep], size: Pixels) -> Image {
-  columns = sweeps.map(sweep => sweep.levels.flat_map(rgb => copy rgb[..]).reversed())
-  arcs = List.filled_by(sweeps.size, i => Arc {
-    from: sweeps[i].from,
-    to: sweeps[i].to,
-    column: columns[i][..],
-  })
+  look = sweeps.sum(sweep => Int(sweep.ticks))
+  var eye = Eye([look], look, layout.format().column_size()), start = 0
+  for sweep in sweeps {
+    column = sweep.levels.flat_map(rgb => copy rgb[..]).reversed()
+    end = start + sweep.ticks
+    eye.watch(Span { start, end, start_angle: sweep.from, end_angle: sweep.to, column: column[..] })
+    start = end
+  }
 
-  drawn(layout, arcs, size)
+  drawn(layout, eye.arcs_at(look), size)
 }
 
 // Compares one row and one column of the view with the plain version.
@@ -310,6 +329,64 @@ test "a view is a larger one scaled down" (
       }
     }
   }
+}
+
+// How far the rotor goes in one of its moves.
+table Pace | turns: F64 {
+  still    | 0.0
+  barely   | 1e-13
+  creeping | 0.0003
+  slow     | 0.02
+  quick    | 0.4
+}
+
+type MoveMs = Int where 1 <= it <= 40
+data Move { pace: Pace, ms: MoveMs, lit: [Bool; 5] }
+type Moves = List<Move> where 1 <= it.size <= 6
+
+// The eye joins spans that are shorter than a step, so none of these is.
+fn sweeps_of(moves: Moves, lamps: Lamps) -> List<Sweep> {
+  var to = 0.0
+  moves.map(move => {
+    from = to
+    to += move.pace.turns
+    Sweep { from, to, ticks: 16_000 * move.ms, levels: levels_of(lamps, move.lit) }
+  })
+}
+
+test "however the rotor stops and starts, each pixel shows the average light over its square" (
+  lamps: Lamps,
+  width: LampWidth,
+  moves: Moves,
+  size: SmallSize,
+  line: u8,
+) {
+  expect_plain_view(kit_of(lamps, width), sweeps_of(moves, lamps), size, Int(line) % size)
+}
+
+test "a light that stays on is seen at full brightness, however little it moves or briefly" {
+  (pace, ticks) = (each(Pace.all), each(16, 16_000_000))
+  from = each(0.125, 99_000_000.125) - pace.turns
+  sweep = Sweep { from, to: from + pace.turns, ticks, levels: [[255, 0, 0]] }
+  image = view_of(layout_of([tip]), [sweep], 64)
+  expect pixel(image, 53, 10) == [255, 0, 0] and pixel(image, 56, 14) == black
+}
+
+test "a still light is as bright as the share of the time that it's on" (moves: Moves) {
+  sweeps = moves.map(move => Sweep {
+    from: 0.125,
+    to: 0.125,
+    ticks: 16_000 * move.ms,
+    levels: [[if move.lit[0] { 255 } else { 0 }, 0, 0]],
+  })
+
+  share = F64(moves.sum(move => Int(move.lit[0]) * move.ms)) / F64(moves.sum(move => Int(move.ms)))
+  image = view_of(layout_of([tip]), sweeps, 64)
+  expect to_light(pixel(image, 53, 10)[0]).is_near(share, 0.005)
+
+  // The light is 4 pixels square, and that's all that's seen.
+  seen = image.rgb.sum(level => to_light(level))
+  expect seen.is_near(16.0 * share, 0.2 * share)
 }
 
 test "a flash is smeared over its light's width, and keeps its light" {
