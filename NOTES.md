@@ -35,6 +35,7 @@
 - A turn shows the picture that was last asked for, so several presses in one turn skip the pictures between, and a press after the last turn has started is never seen. A press in the same tick as a pulse is in time for that turn, whose first column then has yet to be shifted, as with a hold.
 - Over many hours, rounding moves the simulated rotor's speed by a few parts in 100 million. That can take a very slow motor out of the range, if it's held exactly at one end.
 - The rotor starts half a turn from the sensor. The same files and options always give the same results.
-- In the view, a point is as bright as the average of the passes over it. Rings near the hub are no brighter than the rest, as if the lights' currents were trimmed. Lights that share a ring, wholly or partly, are averaged where they overlap, and gaps stay dark.
+- In the view, a point is as bright as the average of a light's passes over it. A pass counts once, or once for each millisecond that it takes if that's more. So a light that stands still or creeps has its average brightness while there, lit or dark, and soon outweighs its earlier passes.
+- Rings near the hub are no brighter than the rest, as if the lights' currents were trimmed. Lights that share a ring, wholly or partly, are averaged where they overlap, and gaps stay dark. A light counts only where it has been.
 - A run whose lights never come on isn't an error, and its view is black. A column counts as lit once it's latched, even if a pulse in the same timer tick puts it out again.
 - `--out` may not name one of the inputs, and is written whole or not at all.

@@ -3,8 +3,9 @@ import ./motor { step_ticks }
 import ./rig { Span }
 import ./timer { Ticks }
 
-// Part of the rotor's path, in turns, and the packed column that was lit along it.
-pub data Arc { from: F64, to: F64, column: [u8]? }
+// Part of the rotor's path, in turns, how long it took, and the packed column that was lit along
+// it.
+pub data Arc { from: F64, to: F64, ticks: Ticks, column: [u8]? }
 
 data Memory { start: Ticks, end: Ticks, start_angle: F64, end_angle: F64, column_at: Size? }
 
@@ -56,9 +57,11 @@ pub fn Eye.arcs_at(self, look: Ticks) -> List<Arc> {
   var arcs = List<Arc>()
   for memory in @memories[first..] {
     if memory.start >= look { break }
+    (start, end) = (max(memory.start, since), min(memory.end, look))
     arcs.push(Arc {
-      from: memory.angle_at(max(memory.start, since)),
-      to: memory.angle_at(min(memory.end, look)),
+      from: memory.angle_at(start),
+      to: memory.angle_at(end),
+      ticks: end - start,
       column: if memory.column_at is some(at) { @columns[at..at + @column_size] } else { none },
     })
   }

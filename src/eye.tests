@@ -23,6 +23,7 @@ test "each look sees just the time that lingers, in whatever order they're given
   expect seen(eye, 30) == [(18.0, 24.0, 2), (24.0, 30.0, none)]
   expect seen(eye, 34) == [(22.0, 24.0, 2), (24.0, 32.0, none), (32.0, 34.0, 4)]
   expect seen(eye, 80) == [(68.0, 72.0, 8), (72.0, 80.0, 9)]
+  expect eye.arcs_at(34).map(arc => arc.ticks) == [2, 8, 2]
 }
 
 test "what nobody looks at isn't kept" { expect eye_after_run([44]).memories.size == 2 }

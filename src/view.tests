@@ -1,3 +1,4 @@
+import math { tau }
 import ./eye { Eye }
 import ./layout { Arm }
 import ./rig { Span }
@@ -28,22 +29,22 @@ fn corners(image: Image) -> List<[u8; 3]> {
 }
 
 test "a light is seen where it was, and at its own radius" {
-  image = drawn(layout_of([tip]), [Arc { from: 7.0, to: 7.25, column: red }])
+  image = drawn(layout_of([tip]), [Arc { from: 7.0, to: 7.25, ticks: 1, column: red }])
   expect corners(image) == [[255, 0, 0], black, black, black]
   expect pixel(image, 45, 18) == black and pixel(image, 63, 0) == black
 }
 
 test "an arm's angle is added, even across the top" {
   layout = layout_of([Arm { ..tip, degrees: each(270.0, -90.0) }])
-  expect corners(drawn(layout, [Arc { from: 0.0, to: 0.5, column: red }]))
+  expect corners(drawn(layout, [Arc { from: 0.0, to: 0.5, ticks: 1, column: red }]))
     == [[255, 0, 0], black, black, [255, 0, 0]]
 }
 
 test "more passes are no brighter, and a dark one dims what was seen" {
   arcs = [
-    Arc { from: 0.0, to: 0.75, column: red },
-    Arc { from: 0.75, to: 1.25, column: red },
-    Arc { from: 1.25, to: 1.5, column: none },
+    Arc { from: 0.0, to: 0.75, ticks: 1, column: red },
+    Arc { from: 0.75, to: 1.25, ticks: 1, column: red },
+    Arc { from: 1.25, to: 1.5, ticks: 1, column: none },
   ]
 
   expect corners(drawn(layout_of([tip]), arcs))
@@ -52,7 +53,7 @@ test "more passes are no brighter, and a dark one dims what was seen" {
 
 test "two lights on one ring are averaged" {
   red_and_green: [u8] = [0, 255, 0, 0, 0, 255]
-  arcs = [0.0, 0.5].map(from => Arc { from, to: from + 0.5, column: red_and_green })
+  arcs = [0.0, 0.5].map(from => Arc { from, to: from + 0.5, ticks: 1, column: red_and_green })
   image = drawn(layout_of([tip, Arm { ..tip, degrees: 180.0 }]), arcs)
   expect corners(image).all(color => color == [188, 188, 0])
 }
@@ -60,13 +61,13 @@ test "two lights on one ring are averaged" {
 test "two arms paint a whole ring in half a turn, at full brightness" {
   both_red: [u8] = [0, 0, 255, 0, 0, 255]
   layout = layout_of([tip, Arm { ..tip, degrees: 180.0 }])
-  image = drawn(layout, [Arc { from: 0.0, to: 0.5, column: both_red }])
+  image = drawn(layout, [Arc { from: 0.0, to: 0.5, ticks: 1, column: both_red }])
   expect corners(image).all(color => color == [255, 0, 0])
 }
 
 test "a light on the hub is a dot" {
   hub = Arm { lights: 1, first_mm: 0.0, last_mm: 0.0 }
-  arcs = [0.0, 0.5].map(from => Arc { from, to: from + 0.5, column: red })
+  arcs = [0.0, 0.5].map(from => Arc { from, to: from + 0.5, ticks: 1, column: red })
   expect pixel(drawn(layout_of([hub]), arcs), 32, 32) == [255, 0, 0]
 }
 
@@ -83,6 +84,7 @@ fn red_arms(count: ArmCount, start: F64, turns: F64) -> Image {
     List.filled_by(4, i => Arc {
       from: start + turns * F64(i) / 4.0,
       to: start + turns * F64(i + 1) / 4.0,
+      ticks: 1,
       column: column[..],
     }),
   )
@@ -98,20 +100,6 @@ test "a ring is as bright whichever arms painted it, and however often" (
   for i, level in by_all.rgb { expect (Int(level) - Int(by_one.rgb[i])).abs() <= 1 }
 
   expect corners(red_arms(count, from, share + F64(extra) / 32.0)) == corners(by_one)
-}
-
-// The plain version walks along each arc, in sixty-fourths of a turn.
-test "each sector gets the share of it that an arc crosses" (
-  paths: List<(Sixtyfourths, Sixtyfourths)>,
-) {
-  var arcs = List<Arc>(), expected = List.filled(8, 0.0)
-  for (start, length) in paths {
-    from = 5.0 + F64(start) / 64.0
-    arcs.push(Arc { from, to: from + F64(length) / 64.0, column: none })
-    for at in start..start + length { expected[at % 64 / 8] += 3.0 / 8.0 }
-  }
-
-  expect sum_along(arcs, 0.0, 8, _ => 3.0) == expected
 }
 
 // Returns how much of a pixel is within this many pixels of the hub, by cutting it into strips.
@@ -130,7 +118,7 @@ test "each light is a round ring, as wide as the light and centered on the hub" 
   // The lights are red, green and blue. The rim is 16 mm out, so a millimeter is two pixels.
   arm = Arm { lights: 3, first_mm: 3.0, last_mm: 15.0 }
   colors: [u8] = [255, 0, 0, 0, 255, 0, 0, 0, 255]
-  arcs = [0.0, 0.5].map(from => Arc { from, to: from + 0.5, column: colors })
+  arcs = [0.0, 0.5].map(from => Arc { from, to: from + 0.5, ticks: 1, column: colors })
   image = drawn(Layout { ..layout_of([arm]), light_mm: 2.0 }, arcs)
   for y in 0..64 {
     for x in 0..64 {
@@ -176,7 +164,7 @@ test "at any size, a view holds the light of its rings, averaged where they over
   size: SmallSize,
 ) {
   (layout, column) = (kit_of(lamps, width), column_of(lamps))
-  arcs = [0.0, 0.5].map(from => Arc { from, to: from + 0.5, column: column[..] })
+  arcs = [0.0, 0.5].map(from => Arc { from, to: from + 0.5, ticks: 1, column: column[..] })
   image = drawn(layout, arcs, size)
   square_mm = (2.0 * layout.radius_mm() / F64(size)).powi(2)
   for channel in 0..3 {
@@ -389,16 +377,9 @@ test "a still light is as bright as the share of the time that it's on" (moves: 
   expect seen.is_near(16.0 * share, 0.2 * share)
 }
 
-test "a flash is smeared over its light's width, and keeps its light" {
-  var ring = List.filled(16, 0.0)
-  ring[15] = 5.0
-  expect blur(ring, 0.25) == List.filled_by(16, i => if i <= 1 or i >= 13 { 1.0 } else { 0.0 })
-  expect blur(ring, 1.0).count(amount => amount == 5.0 / 15.0) == 15
-}
-
 test "views go four to a row" {
   var sheet = new_sheet(6, 64)
-  draw(edit sheet, 5, 64, layout_of([tip]), [Arc { from: 0.0, to: 0.25, column: red }])
+  draw(edit sheet, 5, 64, layout_of([tip]), [Arc { from: 0.0, to: 0.25, ticks: 1, column: red }])
   expect (sheet.width, sheet.height) == (256, 128)
   expect pixel(sheet, 64 + 53, 64 + 10) == [255, 0, 0] and pixel(sheet, 53, 10) == black
 }

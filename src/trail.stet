@@ -1,0 +1,124 @@
+// Works out what one light leaves around its ring, at the angles that the rotor really had.
+// A point's brightness is the average over the times that the light was there, so a picture that
+// wobbles is blurred, and one that was dark for some of the time is dim.
+import math { tau }
+import ./eye { Arc }
+import ./layout { Layout }
+import ./picture { Color }
+import ./timer { ticks_per_second }
+
+// A ring has this many sectors whatever the view's size, so that every size shows the same picture.
+// One is a fifth of a pixel wide at the rim of the largest view.
+pub const sectors_per_ring = 65_536
+
+// A pass over a point counts once, or once for each millisecond that it takes if that's more. So a
+// light that stands still or creeps is averaged over time, and outweighs its earlier passes.
+const passes_per_tick = 1000.0 / F64(ticks_per_second)
+
+// Less than this is left by rounding, where the light has never been. The shortest look counts for
+// a thousand times as much.
+const least_passes = 1e-6
+
+// `turns` is its arm's angle.
+pub data Light { radius_mm: F64, turns: F64, first_channel: Size }
+
+// Colors that are to be averaged, each times its weight.
+pub data Mix { color: [F64; 3] = [0.0; 3], weight: F64 = 0.0 }
+
+inline fn Mix.add(edit self, other: Mix, times: F64) {
+  for channel in 0..3 { @color[channel] += times * other.color[channel] }
+  @weight += times * other.weight
+}
+
+// It's black if nothing was mixed in.
+pub fn Mix.average(self) -> Color {
+  scale = if @weight < least_passes { 0.0 } else { 1.0 / @weight }
+  [F32(scale * @color[0]), F32(scale * @color[1]), F32(scale * @color[2])]
+}
+
+// Mixes the light's average color into each sector that it has been over, with this weight. A
+// negative one takes it out again.
+pub fn add_trail(edit ring: [Mix], layout: Layout, light: Light, arcs: [Arc], weight: F64) {
+  format = layout.format()
+  per_level = 1.0 / F64(format.full_level())
+  reach = reach_of(layout.light_mm / (tau * light.radius_mm), ring.size)
+  passes = sum_along(arcs, light.turns, ring.size, 2 * reach + 1, arc => {
+    var shown = Mix { weight: 1.0 }
+    if arc.column is some(column) {
+      for channel, edit amount in shown.color {
+        amount = per_level * F64(format.level(column, light.first_channel + channel))
+      }
+    }
+
+    shown
+  })
+
+  blur(passes, reach, (sector, seen) => {
+    if seen.weight >= least_passes { ring[sector].add(seen, weight / seen.weight) }
+  })
+}
+
+// Returns how many sectors a light covers on each side of its middle, if it's this many turns wide.
+fn reach_of(turns: F64, sectors: Size) -> Size {
+  (turns * F64(sectors) / 2.0).to_int_clamped(0, sectors / 2 - 1)
+}
+
+// For each sector, adds up the arcs' values, each times the passes that the light's middle makes
+// through it. The light is `width` sectors wide. An arc is under a turn long. It's entered as a
+// step up and a step down, so its length costs nothing.
+fn sum_along(
+  arcs: [Arc],
+  turns: F64,
+  sectors: Size,
+  width: Size,
+  value_of: fn(Arc) -> Mix,
+) -> List<Mix> {
+  var steps = List.filled(sectors + 2, Mix {})
+  for arc in arcs {
+    angle = arc.from + turns
+    var from = (angle - angle.floor()) * F64(sectors), length = (arc.to - arc.from) * F64(sectors)
+    passes = max(length, F64(arc.ticks) * passes_per_tick * F64(width))
+
+    // An arc with next to no length is spread over its sector, or its step would be far too high.
+    if length < 0.01 { (from, length) = (from.floor(), 1.0) }
+    (value, height) = (value_of(arc), passes / length)
+    var to = from + length
+    if to > F64(sectors) {
+      steps[0].add(value, height)
+      to -= F64(sectors)
+    }
+
+    add_step(edit steps, from, value, height)
+    add_step(edit steps, to, value, -height)
+  }
+
+  steps.truncate(sectors)
+  var level = Mix {}
+  for edit step in steps {
+    level.add(step, 1.0)
+    step = level
+  }
+
+  steps
+}
+
+inline fn add_step(edit steps: [Mix], position: F64, value: Mix, height: F64) {
+  sector = position.to_int() else panic("angles are finite")
+  past = position - F64(sector)
+  steps[sector].add(value, height * (1.0 - past))
+  steps[sector + 1].add(value, height * past)
+}
+
+// Gives `take_sector` the mean of the sectors within `reach` of each, as a light's own width does.
+inline fn blur(ring: [Mix], reach: Size, take_sector: fn(Size, Mix)) {
+  share = 1.0 / F64(2 * reach + 1)
+  var mean = Mix {}
+  for mix in ring[ring.size - reach..] { mean.add(mix, share) }
+  for mix in ring[..reach] { mean.add(mix, share) }
+  for sector in 0..ring.size {
+    (ahead, behind) = (sector + reach, sector - reach)
+    mean.add(ring[if ahead < ring.size { ahead } else { ahead - ring.size }], share)
+    take_sector(sector, mean)
+    mean.add(ring[if behind >= 0 { behind } else { behind + ring.size }], -share)
+  }
+}
