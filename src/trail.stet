@@ -93,12 +93,7 @@ fn sum_along(
   }
 
   steps.truncate(sectors)
-  var level = Mix {}
-  for edit step in steps {
-    level.add(step, 1.0)
-    step = level
-  }
-
+  for sector in 1..sectors { steps[sector].add(steps[sector - 1], 1.0) }
   steps
 }
 
