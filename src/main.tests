@@ -226,6 +226,12 @@ test "exactly a tenth of the columns may be late, with no warning" with scenario
   })
 }
 
+const too_many_warning: Str =
+  "warning  more pulses were believed than there were turns, so the sensor may be to blame\n"
+
+const too_few_warning: Str =
+  "warning  fewer pulses were believed than there were turns, so the sensor may be to blame\n"
+
 test "a bouncing sensor that keeps the lights off gets the blame" with scenarios {
   with_wand(() => {
     controller = each("", `"debounce_us": 500`)
@@ -320,7 +326,7 @@ test "one lost pulse is relit with the picture now asked for, but not two in a r
                0.500s  dark: waiting for a steady speed
       sensor   0 bounces ignored, 0 strays ignored, 1 relight
       columns  40 on time, 0 late, 0 missed
-      {steady_figures}
+      {steady_figures}{too_few_warning}
       """
   })
 }
@@ -339,7 +345,7 @@ test "a relit turn that loses its pulse too has to wait for a steady speed" with
                0.620s  picture 1
       sensor   0 bounces ignored, 0 strays ignored, 1 relight
       columns  38 on time, 0 late, 0 missed
-      {steady_figures}
+      {steady_figures}{too_few_warning}
       """
   })
 }
@@ -362,6 +368,55 @@ test "chatter that hides the index doesn't put off going dark, and is relit" wit
       columns  38 on time, 0 late, 0 missed
       {steady_figures}
       """
+  })
+}
+
+test "false pulses that put the picture out for good get the blame" with scenarios {
+  with_wand(() => {
+    false_pulses = List.filled_by(18, turn => 310 + 40 * turn)
+    result = spin_ten(1000, sensor: "\"false_pulses_ms\": {json.encode(false_pulses)}")
+    expect report_from("run", result) == """
+      run      1.000s, 25 turns, 43 pulses
+               0.000s  dark: waiting for a steady speed
+               0.220s  picture 1
+               0.310s  dark: waiting for a steady speed
+      columns  23 on time, 0 late, 0 missed
+      {steady_figures}{too_many_warning}
+      """
+  })
+}
+
+test "a blind sensor gets the blame" with scenarios {
+  with_wand(() => {
+    result = spin_ten(410, sensor: `"dropouts": [{"from_ms": 0, "to_ms": 410}]`)
+    expect report_from("run", result) == """
+      run      0.410s, 10 turns, 0 pulses
+               0.000s  dark: waiting for a steady speed
+      wobble   not measured, since the speed was never steady within 600 to 6000 rpm
+      {too_few_warning}
+      """
+  })
+}
+
+test "a sensor that loses every second pulse is blamed, though nothing was lit" with scenarios {
+  with_wand(() => {
+    result = spin_ten(810, serial_hz: 1, sensor: losing(List.filled_by(10, i => 60 + 80 * i)))
+    expect report_from("run", result) == """
+      run      0.810s, 20 turns, 10 pulses
+               0.000s  dark: waiting for a steady speed
+               0.420s  picture 1
+      columns  0 on time, 0 late, 49 missed
+      wobble   not measured, since the link was too slow to light any column
+      {too_few_warning}
+      """
+  })
+}
+
+test "a sensor isn't blamed for losing just a tenth of its pulses, or just one" with scenarios {
+  with_wand(() => {
+    (tenth, one) = (spin_ten(810, sensor: losing([300, 340])), spin_ten(370, sensor: losing([300])))
+    expect tenth.stdout.contains("20 turns, 18 pulses") and tenth.stdout.ends_with(" clockwise\n")
+    expect one.stdout.contains("9 turns, 8 pulses") and one.stdout.ends_with(" clockwise\n")
   })
 }
 
