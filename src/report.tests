@@ -84,19 +84,38 @@ test "ignored pulses and relights have a line after the changes, even if nothing
     .contains("waiting for a steady speed\n{line}wobble ")
 }
 
-test "the sensor is blamed just if too many pulses were believed and the speed was never steady" {
-  (believed, was_steady) = (each(9, 10, 11), each(false, true))
-  wobble = wobble_of(List.filled(Int(was_steady), 0.0))
+// Each way that a report can end, and what its last line is about if the sensor isn't blamed.
+table Ending   | due: Size | on_time: Size | last_line: Str {
+  never_steady | 0         | 0             | "wobble   not measured, since the speed"
+  never_lit    | 2         | 0             | "wobble   not measured, since the link"
+  partly_lit   | 2         | 1             | "warning  more than a tenth"
+  lit          | 2         | 2             | "offset"
+}
+
+test "however a run went, its last line blames the sensor just if the pulses are well out" {
+  // With this many turns, the count may be out by `allowed`.
+  (turns, allowed) = each((0, 1), (9, 1), (10, 1), (19, 1), (20, 2), (29, 2), (30, 3), (1000, 100))
+  (ending, direction, is_over) = (each(Ending.all), each(-1, 0, 1), each(false, true))
+  believed = turns + direction * (allowed + Int(is_over))
+  if believed < 0 { return }
   report = described(Outcome {
-    turns: 10,
+    turns,
     pulses: believed + 5,
     bounces_ignored: 3,
     strays_ignored: 2,
-    columns_due: Int(was_steady),
-    wobble,
+    columns_due: ending.due,
+    columns_on_time: ending.on_time,
+    wobble: wobble_of(List.filled(ending.due, 0.0)),
   })
 
-  expect report.contains("sensor may be to blame") == (believed == 11 and not was_steady)
+  var lines = report.lines()
+  if (is_over and direction != 0) or (ending is :never_steady and direction == 1) {
+    word = if direction == 1 { "more" } else { "fewer" }
+    expect (try lines.pop())
+      == "warning  {word} pulses were believed than there were turns, so the sensor may be to blame"
+  }
+
+  expect (try lines.last()).starts_with(ending.last_line)
 }
 
 test "the link's top speed is rounded down, from a shift that's rounded up" {

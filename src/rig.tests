@@ -654,15 +654,47 @@ data SettledTrial {
   trend_percent: Percent,
 }
 
+fn SettledTrial.max_rpm(self) -> Rpm { min(@whole_rpm + @tenths.sign(), 100_000) }
+
+fn SettledTrial.rpm(self) -> F64 { min(F64(@whole_rpm) + F64(@tenths) / 10.0, F64(@max_rpm())) }
+
+fn SettledTrial.tuning(self) -> Tuning {
+  Tuning {
+    min_rpm: @whole_rpm,
+    max_rpm: @max_rpm(),
+    steady_turns: @steady_turns,
+    steady_permille: @steady_permille,
+    overdue_permille: @overdue_permille,
+    trend_percent: @trend_percent,
+  }
+}
+
 test "however it's tuned, a perfect motor is painted in the narrowest range" (trial: SettledTrial) {
-  max_rpm = min(trial.whole_rpm + trial.tenths.sign(), 100_000)
-  rpm = min(F64(trial.whole_rpm) + F64(trial.tenths) / 10.0, F64(max_rpm))
-  expect_always_painted(rpm, Tuning {
-    min_rpm: trial.whole_rpm,
-    max_rpm,
-    steady_turns: trial.steady_turns,
-    steady_permille: trial.steady_permille,
-    overdue_permille: trial.overdue_permille,
-    trend_percent: trial.trend_percent,
-  })
+  expect_always_painted(trial.rpm(), trial.tuning())
+}
+
+type Quarters = Int where 1 <= it <= 100
+
+test "a perfect sensor is never blamed at an even speed in the range" (
+  trial: SettledTrial,
+  max_strays: FewStrays,
+  relight: Bool,
+  quarter_turns: Quarters,
+) {
+  // The longest debounce time that's allowed is half a turn.
+  tuning = Tuning {
+    ..trial.tuning(),
+    debounce_us: 30_000_000 / trial.max_rpm(),
+    max_strays,
+    relight,
+  }
+
+  run_ms = (15_000.0 * F64(quarter_turns) / trial.rpm()).ceil().to_int() else panic("it turns")
+  (layout, profile) = (kit(tuning), steady(run_ms, trial.rpm()))
+  expect not describe_run(observe(layout, profile).0, layout, profile).contains("blame")
+}
+
+test "a perfect sensor isn't blamed for a pulse that's cut off by the end of the run" {
+  profile = steady(20 + 40 * each(0..12) + each(-1, 0, 1))
+  expect not describe_run(observe(kit(), profile).0, kit(), profile).contains("blame")
 }
