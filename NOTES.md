@@ -23,7 +23,7 @@
 - A stray is a pulse in a painted turn that isn't a bounce, and is too soon to end a steady turn, by `steady_permille` or by `max_rpm`. The count of strays goes on from turn to turn. It starts again after a painted turn with no stray, and whenever painting stops.
 - Any pulse that isn't ignored is believed, and turns are measured between believed pulses. If a real pulse is ignored, it becomes overdue as usual.
 - A relight halves the time between the believed pulses, rounding down to a tick. The half has to be in range and close to the last turn, and `overdue_permille` doesn't judge it. It then counts as the last turn, and is the forecast, with no trend. If the relit turn also ends overdue, there's no relight for it.
-- The report's `run` line counts every pulse, ignored or not. Its `sensor` line is there only if a pulse was ignored or a turn was relit. If the speed was never steady, and more pulses were believed than the rotor made turns, it warns of the sensor.
+- The report's `run` line counts every pulse, ignored or not. Its `sensor` line is there only if a pulse was ignored or a turn was relit.
 - A column is lit only in its own time. If it isn't fully shifted by its start, the lights are dark until it is, and if its time runs out first it's missed. A link that takes two columns' time or more for each shift misses almost all of them, since the firmware doesn't thin out its columns to suit the link.
 - The timer's rounding never counts against the motor. A turn may measure a tick outside the speed range. Even with a tolerance of 0, it may differ from the last by 2 ticks, and its pulse may be 4 ticks (250 ns) late.
 - An early pulse cuts off the turn's last columns, and they aren't counted as missed. While a pulse is late but not overdue, the last column stays lit.

@@ -29,6 +29,8 @@ tmp/eye.png has the four views: the planet, a change of picture, the clock, and 
 
 Wobble is how far the arm really is from where each column belongs, as that column comes due. It's measured around the mean error, which is the offset. A column is late or missed if it wasn't shifted in time. The link's top speed has no margin: near it, even a perfect motor has a few late columns, and jitter makes many more. The wobble doesn't show such columns, so the report ends with a warning if more than a tenth are late or missed. If no column is lit at all, it gives the reason in place of a wobble.
 
+If the pulses that were believed differ from the rotor's turns by two or more, and by more than a tenth of the turns, the report's last line warns that there were more or fewer, so the sensor may be to blame. That's whether or not anything was lit. If the speed was never steady, even one pulse too many is enough.
+
 The pictures take turns, for `--hold` each (1s). They're asked for by the clock, so a hold that's shorter than a turn may skip pictures, and some may never be seen. `--persistence` is how long light lingers in the eye (100ms), and `--size` is a view's width in pixels (512). With no `--at`, the view is of the run's end.
 
 To write just the columns, as they'd go in the controller's flash:

@@ -371,17 +371,28 @@ test "chatter that hides the index doesn't put off going dark, and is relit" wit
   })
 }
 
+const demo_layout: [u8] = embed "../demo/layout.json"
+
 test "false pulses that put the picture out for good get the blame" with scenarios {
   with_wand(() => {
-    false_pulses = List.filled_by(18, turn => 310 + 40 * turn)
-    result = spin_ten(1000, sensor: "\"false_pulses_ms\": {json.encode(false_pulses)}")
-    expect report_from("run", result) == """
+    write_file("demo", demo_layout)
+    write_file(
+      "firing",
+      """
+        \{"speed": [\{"at_ms": 0, "rpm": 1500}, \{"at_ms": 1000, "rpm": 1500}],
+         "sensor": \{"false_pulses_ms": {json.encode(List.filled_by(18, turn => 310 + 40 * turn))}}}
+        """,
+    )
+    expect report_from("run", run_command("spin demo firing red")) == """
       run      1.000s, 25 turns, 43 pulses
                0.000s  dark: waiting for a steady speed
                0.220s  picture 1
                0.310s  dark: waiting for a steady speed
-      columns  23 on time, 0 late, 0 missed
-      {steady_figures}{too_many_warning}
+      columns  810 on time, 0 late, 0 missed
+      wobble   0.000 degrees (0.00 mm at the rim) rms
+               0.001 degrees (0.00 mm at the rim) peak to peak
+      offset   0.000 degrees (0.00 mm at the rim) clockwise
+      {too_many_warning}
       """
   })
 }

@@ -36,22 +36,44 @@ pub fn describe_run(outcome: Outcome, layout: Layout, profile: Profile) -> Text 
     )
   }
 
+  text.add(describe_columns(outcome, layout))
+  if sensor_fault(outcome) is some(fault) {
+    text.add(
+      "warning  {fault.name} pulses were believed than there were turns, so the sensor may be to blame\n"
+    )
+  }
+
+  text
+}
+
+// How the believed pulses compare with the rotor's turns.
+type SensorFault = more | fewer
+
+fn sensor_fault(outcome: Outcome) -> SensorFault? {
+  spec surplus = outcome.pulses - outcome.bounces_ignored - outcome.strays_ignored - outcome.turns
+  spec is_well_out = surplus.abs() >= 2 and 10 * surplus.abs() > outcome.turns
+  claim (result == :more) == (surplus > 0 and (is_well_out or outcome.wobble.samples == 0))
+  claim (result == :fewer) == (surplus < 0 and is_well_out)
+
+  // A sensor with one pulse for each turn is never blamed, even if the run ends just before its
+  // last.
+  claim if surplus is 0 | -1 { result is none }
+
+  extra = outcome.believed_pulses() - outcome.turns
+  allowed = max(1, outcome.turns / 10)
+  was_steady = outcome.wobble.samples != 0
+  if extra > allowed or (extra > 0 and not was_steady) { return :more }
+  if extra < -allowed { :fewer } else { none }
+}
+
+fn describe_columns(outcome: Outcome, layout: Layout) -> Text {
   wobble = outcome.wobble.summary() else {
     range = "{layout.controller.min_rpm} to {layout.controller.max_rpm} rpm"
-    text.add("wobble   not measured, since the speed was never steady within {range}\n")
-    if outcome.believed_pulses() > outcome.turns {
-      text.add(
-        "warning  more pulses were believed than there were turns, so the sensor may be to blame\n"
-      )
-    }
-
-    return text
+    return "wobble   not measured, since the speed was never steady within {range}\n"
   }
 
   missed = outcome.columns_due - outcome.columns_on_time - outcome.columns_late
-  text.add(
-    "columns  {outcome.columns_on_time.with_commas()} on time, {outcome.columns_late.with_commas()} late, {missed.with_commas()} missed\n"
-  )
+  var text = "columns  {outcome.columns_on_time.with_commas()} on time, {outcome.columns_late.with_commas()} late, {missed.with_commas()} missed\n"
 
   if missed == outcome.columns_due {
     return text + "wobble   not measured, since the link was too slow to light any column\n"
