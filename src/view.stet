@@ -67,7 +67,6 @@ fn expose(layout: Layout, arcs: [Arc], size: Pixels) -> Canvas {
     }
 
     inner = outer
-
     change = if edge.begins { 1 } else { -1 }
     lights += change
     if lights == 0 {
