@@ -20,10 +20,15 @@ def view(layout, motor, picture, *options):
     pathlib.Path("motor.json").write_text(json.dumps(motor))
     pathlib.Path("picture.pgm").write_bytes(picture)
     command = [os.environ["PROGRAM"], "spin", "layout.json", "motor.json", "picture.pgm"]
-    subprocess.run([*command, "-o", "view.png", *options], check=True, capture_output=True)
+    with open("report", "w") as report:
+        subprocess.run([*command, "-o", "view.png", *options], check=True, stdout=report)
     rows = read_png("view.png")
     assert all(row[0::3] == row[1::3] == row[2::3] for row in rows)
     return [row[::3] for row in rows]
+
+
+def last_reported():
+    return pathlib.Path("report").read_text().splitlines()[-1]
 
 
 def upright(is_white):
@@ -42,6 +47,7 @@ kit = {"columns": 360, "bits": 4, "serial_hz": 100_000_000, "light_mm": 1}
 two_arms = view({**kit, "arms": [arm, {**arm, "degrees": 180}]}, EVEN, WHITE, "--size=128")
 gray = sum(middle(two_arms)) / 64**2
 assert abs(gray - 188) <= 3, gray
+assert last_reported() == "offset   0.000 degrees (0.00 mm at the rim) clockwise"
 assert two_arms == view({**kit, "arms": [arm]}, EVEN, WHITE, "--size=128")
 
 # A line that's narrower than a pixel of the view is dimmer, and is seen in every row.
@@ -76,5 +82,7 @@ def expect_still_bar(rows):
 jam = {"speed": [{"at_ms": ms, "rpm": 1500 if ms < 506 else 0} for ms in (0, 505, 506, 1000)]}
 firing = {**jam, "sensor": {"false_pulses_ms": list(range(540, 1000, 40))}}
 expect_still_bar(view(DEMO_KIT, firing, WHITE))
+assert last_reported().startswith("warning  more pulses were believed than there were turns")
 expect_still_bar(view(DEMO_KIT, jam, WHITE, "--at=535ms", "--persistence=25ms"))
+assert last_reported() == "offset   0.435 degrees (0.97 mm at the rim) counterclockwise"
 assert not any(map(any, view(DEMO_KIT, jam, WHITE)))
