@@ -39,6 +39,15 @@ To write just the columns, as they'd go in the controller's flash:
 
 The file has each picture's columns in order, with no header. src/packing.stet describes a column's bits. With `-o /dev/stdout`, either command's output can be piped, and its report goes to standard error. The exit code is 2 for bad input, and 3 if the output can't be written.
 
+## The eye's view
+Each pixel shows the average light over its own square, so every `--size` shows the same picture. A line that's thinner than a pixel is dimmer, and stripes that are too fine for the view blend to gray.
+
+- **How near it is:** light may be drawn up to 1/64 of a pixel too near the hub or too far, and up to 1/32,768 of a turn too far around. That's 0.05 of a pixel at the rim of the default view, and 0.4 at `--size 4096`. The tests, at sizes up to 80, allow a pixel to differ from the true average by 4% of full light.
+- **Lights that share a ring,** wholly or partly, are averaged where they overlap, and gaps stay dark. So a second arm on the same rings makes the view no brighter.
+- **A light that stands still or creeps** is drawn where it is, about its own width, at its average brightness while there. So a wand that stalls while lit is a still bar. Such a light is averaged over its pixel too, so one that's under about a fiftieth of a pixel across needs a larger `--size` to be seen.
+
+A default view of the demo takes about a tenth of a second. The largest, of 4,096 lights at `--size 4096`, takes 20 to 30 seconds.
+
 ## The "next" button
 `--press TIME` presses the kit's button, which asks for the next picture without waiting for the hold to run out. Give it as often as you like, in any order, at any time from 0 to the run's end:
 
@@ -100,7 +109,7 @@ The settings can't cure everything:
 - **Lost pulses** always put the lights out for a turn. After two in a row, or two with just one good pulse between them, the speed has to be steady all over again.
 
 ## Your own kit
-**Pictures** are PPM or PGM. Each is centered on the hub with its longer side across the disc, and dithered to the lights' levels. Before dithering, a light's level is the average of the whole patch that it sweeps in a column, to within a thousandth of full brightness (about a quarter of a level at 8 bits). So fine detail is blended, however large the picture. A 4096-pixel picture packs on the demo layout in under a second.
+**Pictures** are PPM or PGM. Each is centered on the hub with its longer side across the disc, and dithered to the lights' levels. Before dithering, a light's level is the average of the whole patch that it sweeps in a column, to within a thousandth of full brightness (about a quarter of a level at 8 bits). So fine detail is blended, however large the picture. But dithering may round away a detail that's fainter than one level, and whatever is under no light isn't shown, such as the picture's corners and the gaps between rings. A 4096-pixel picture packs on the demo layout in under a second.
 
 There's one limit, which keeps packing to about a minute a picture. A picture is refused as bad input if *lights × a light's width in pixels × (columns + the picture's shorter side)* is over 2 billion. The demo layout with a 4096-pixel picture comes to 7 million. At that size, only lights that overlap many times over can reach the limit.
 
@@ -175,6 +184,8 @@ These are proved of src/playlist.stet, which chooses the picture to ask for. A p
 
 It's also proved that the report gives no wobble or offset for a run that counted no column as on time or late. That those counts match the lights is only tested.
 
+The choice of the sensor's warning is proved too, given a run's counts and whether it was ever steady. It's "more" or "fewer" exactly as the rule under "Try it" says, and there's none if the believed pulses equal the turns or are one short. That those counts are right, and that the warning is printed last, is only tested.
+
 ### Where the proofs stop
 - They assume that the board calls the firmware at each pulse, at its alarm and at the end of each shift. That the simulation does so is only tested.
 - They start when the firmware does. A real board has to hold the drivers' outputs off until then, as with a pull-up on their enable pin.
@@ -190,6 +201,8 @@ The program stops if a level is too large for its bits, if there's no picture, o
 - That each turn shows the picture that the presses and holds last asked for. Generated presses, many within a tick of a pulse, a hold's end or each other, are compared with a plain count. They never change the measured wobble, and with one picture they change nothing at all.
 - That the picture stands still and the right way up. Generated pictures and arms are compared with a plain conversion, the packed bits with a shift register, and the eye's view with the demo's pictures.
 - That fine detail is blended, and how near the average is. Thin rings, stripes, spokes and generated pictures are compared with a plain version that follows rays through every pixel.
+- That the view is the same picture at every size, and shows a light that stands still. Generated lights, on shared rings and with rotors that stop and start, are compared with a plain average of 610 points in a pixel, and whole views with larger ones scaled down.
+- That a perfect sensor is never blamed at an even speed within the range. That's tried with generated speeds, tunings and lengths of run.
 - That the wobble is the real one. It's compared with the rotor's angle at every column that comes due, whether on time, late or missed.
 - That the per-column loop has no division, even where it tells noise from a real pulse. A script follows its machine code, and is skipped on a machine without x86-64 and binutils.
-- The simulated rotor and sensor, the drawing of the view, the rest of the report and the file formats.
+- The simulated rotor and sensor, the rest of the report and the file formats.
