@@ -44,6 +44,22 @@ test "pack writes each picture's columns in order" with scenarios {
   })
 }
 
+test "pack puts both arms in each column, with the first in the lowest bits" with scenarios {
+  with_wand(() => {
+    write_file(
+      "two_arms",
+      """
+        \{"columns": 4, "bits": 1, "serial_hz": 1000000, "light_mm": 2,
+         "arms": [\{"lights": 1, "first_mm": 9, "last_mm": 9},
+                  \{"degrees": 90, "lights": 1, "first_mm": 9, "last_mm": 9}]}
+        """,
+    )
+    expect run_command("pack two_arms quarters -o out").exit_code == 0
+    expect read_file_bytes("out") is some(columns)
+      and columns == [0b111_010, 0b100_111, 0b001_100, 0b010_001]
+  })
+}
+
 test "bad input is named, and nothing is written" with scenarios {
   with_wand(() => {
     write_file("deep", layout_json.replace(`"bits": 4`, `"bits": 9`))
@@ -135,6 +151,34 @@ test "a rotor that's slower than its forecast turns the picture counterclockwise
   })
 }
 
+test "following the trend takes most of the wobble out of a slowing motor" with scenarios {
+  with_wand(() => {
+    story = """
+      run      0.610s, 15 turns, 15 pulses
+               0.000s  dark: waiting for a steady speed
+               0.223s  picture 1
+      columns  93 on time, 0 late, 0 missed
+      """
+
+    expect report_from("run", spin_ten(610, end_rpm: 1400)) == """
+      {story}
+      wobble   0.006 degrees (0.01 mm at the rim) rms
+               0.023 degrees (0.04 mm at the rim) peak to peak
+      offset   0.007 degrees (0.01 mm at the rim) counterclockwise
+
+      """
+
+    without_trend = spin_ten(610, controller: `"trend_percent": 0`, end_rpm: 1400)
+    expect report_from("run", without_trend) == """
+      {story}
+      wobble   0.473 degrees (0.82 mm at the rim) rms
+               1.519 degrees (2.65 mm at the rim) peak to peak
+      offset   0.611 degrees (1.07 mm at the rim) counterclockwise
+
+      """
+  })
+}
+
 test "a motor that's never steady gives a black view and no wobble" with scenarios {
   with_wand(() => {
     write_file("slow", motor_json.replace("1500", each("0", "599")))
@@ -152,14 +196,17 @@ test "a motor that's never steady gives a black view and no wobble" with scenari
   })
 }
 
-// Spins one light with ten columns to a turn, at an even speed. `controller` and `sensor` are the
-// members of those JSON objects.
+// Spins one light with ten columns to a turn. `controller` and `sensor` are the members of those
+// JSON objects. The motor starts at 1500 rpm, goes through each `(at_ms, rpm)` of `speeds`, and
+// ends at `end_rpm`.
 fn spin_ten(
   end_ms: Int,
   pictures: Str = "red",
   serial_hz: Int = 1_000_000,
   controller: Str = "",
   sensor: Str = "",
+  speeds: [(Int, Int)] = [],
+  end_rpm: Int = 1500,
 ) -> CommandResult {
   write_file(
     "ten",
@@ -168,15 +215,12 @@ fn spin_ten(
        "arms": [\{"lights": 1, "first_mm": 99, "last_mm": 99}], "controller": \{{controller}}}
       """,
   )
-  write_file(
-    "even",
-    """
-      \{"speed": [\{"at_ms": 0, "rpm": 1500}, \{"at_ms": {end_ms}, "rpm": 1500}],
-       "sensor": \{{sensor}}}
-      """,
-  )
 
-  run_command("spin ten even {pictures}")
+  points = ([(0, 1500)] + speeds + [(end_ms, end_rpm)]).map(
+    ((at_ms, rpm)) => "\{\"at_ms\": {at_ms}, \"rpm\": {rpm}}"
+  )
+  write_file("profile", "\{\"speed\": [{points.join(", ")}], \"sensor\": \{{sensor}}}")
+  run_command("spin ten profile {pictures}")
 }
 
 fn report_from(heading: Str, result: CommandResult) -> Text {
@@ -371,6 +415,62 @@ test "chatter that hides the index doesn't put off going dark, and is relit" wit
   })
 }
 
+test "a speed that suddenly halves is taken for a lost pulse, and relit once" with scenarios {
+  with_wand(() => {
+    speeds = [(500, 1500), (501, 750)]
+    result = spin_ten(790, controller: `"relight": true`, speeds: speeds, end_rpm: 750)
+    expect report_from("run", result) == """
+      run      0.790s, 16 turns, 16 pulses
+               0.000s  dark: waiting for a steady speed
+               0.220s  picture 1
+               0.541s  dark: a pulse is overdue
+               0.580s  picture 1
+               0.620s  dark: a pulse is overdue
+               0.660s  dark: waiting for a steady speed
+      sensor   0 bounces ignored, 0 strays ignored, 1 relight
+      columns  90 on time, 0 late, 0 missed
+      wobble   41.315 degrees (72.11 mm at the rim) rms
+               163.013 degrees (284.51 mm at the rim) peak to peak
+      offset   17.831 degrees (31.12 mm at the rim) counterclockwise
+
+      """
+  })
+}
+
+test "the first pulse after a sudden rise in speed is taken for a stray" with scenarios {
+  with_wand(() => {
+    speeds = [(500, 1500), (510, 1600)]
+    result = spin_ten(850, controller: `"max_strays": 2`, speeds: speeds, end_rpm: 1600)
+    expect report_from("run", result) == """
+      run      0.850s, 22 turns, 22 pulses
+               0.000s  dark: waiting for a steady speed
+               0.220s  picture 1
+               0.541s  dark: a pulse is overdue
+               0.575s  dark: waiting for a steady speed
+               0.763s  picture 1
+      sensor   0 bounces ignored, 1 stray ignored, 0 relights
+      columns  104 on time, 0 late, 0 missed
+      wobble   3.116 degrees (5.44 mm at the rim) rms
+               18.602 degrees (32.47 mm at the rim) peak to peak
+      offset   0.791 degrees (1.38 mm at the rim) clockwise
+
+      """
+  })
+}
+
+test "a sensor's faults after the run's end are accepted, and do nothing" with scenarios {
+  with_wand(() => {
+    sensor = `"false_pulses_ms": [3100], "dropouts": [{"from_ms": 2900, "to_ms": 3100}]`
+    expect report_from("run", spin_ten(410, sensor: sensor)) == """
+      run      0.410s, 10 turns, 10 pulses
+               0.000s  dark: waiting for a steady speed
+               0.220s  picture 1
+      columns  48 on time, 0 late, 0 missed
+      {steady_figures}
+      """
+  })
+}
+
 const demo_layout: [u8] = embed "../demo/layout.json"
 
 test "false pulses that put the picture out for good get the blame" with scenarios {
@@ -532,6 +632,18 @@ test "two presses in one turn skip a picture, even if one is at its last moment"
                0.220s  picture 1
                0.300s  picture 3
       columns  47 on time, 1 late, 0 missed
+      {steady_figures}
+      """
+  })
+}
+
+test "a press after the last turn has started is never seen" with scenarios {
+  with_wand(() => {
+    presses = "--press 265ms --press 280ms --press 390ms"
+    expect report_once_lit(spin_ten(410, "red red red {presses}")) == """
+               0.220s  picture 1
+               0.300s  picture 3
+      columns  48 on time, 0 late, 0 missed
       {steady_figures}
       """
   })
