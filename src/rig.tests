@@ -2,6 +2,7 @@
 import ./filter { Filter }
 import ./layout { Arm }
 import ./motor { SetPoint, Wander }
+import ./packing { ColumnId }
 import ./predictor { Percent, Permille, Predictor, Rpm, Tuning }
 import ./report { describe_run }
 import ./sensor { Dropout, Flaws }
@@ -20,11 +21,8 @@ fn steady(end_ms: Int, rpm: F64 = 1500.0) -> Profile {
   Profile { speed: [SetPoint { at_ms: 0, rpm }, SetPoint { at_ms: end_ms, rpm }] }
 }
 
-// A time for which one column stayed lit.
-data Flash { start: Int, end: Int, angle: F64, picture: Int, index: Int }
-
 // Returns pictures whose bytes say which picture and column they are.
-fn labeled_reel(layout: Layout, pictures: Size = 3) -> Reel {
+fn labeled_reel(layout: Layout, pictures: Size) -> Reel {
   var reel = Reel(layout.format(), columns)
   for picture in 0..pictures {
     reel.add_picture((index, edit levels) => levels.copy_from([0x5a, u8(index), u8(picture)]))
@@ -33,35 +31,53 @@ fn labeled_reel(layout: Layout, pictures: Size = 3) -> Reel {
   reel
 }
 
+fn read_label(bytes: [u8]) -> ColumnId {
+  expect bytes.size == 3 and bytes[2] == 0x5a
+  ColumnId { picture: bytes[0], index: bytes[1] }
+}
+
+// A span, with its column's label in place of the bytes.
+data Sight { start: Int, end: Int, start_angle: F64, end_angle: F64, column: ColumnId? }
+
+// A time for which one column stayed lit.
+data Flash { start: Int, end: Int, angle: F64, picture: Int, index: Int }
+
+// All that a run gives to the report and to the eye, and the flashes that those sights make.
+data Observation { outcome: Outcome, sights: List<Sight>, flashes: List<Flash> }
+
 fn observe(
   layout: Layout,
   profile: Profile,
   hold: Int = 100 * ms,
   presses: [Ticks] = [],
-) -> (Outcome, List<Flash>) {
-  var flashes = List<Flash>(), covered = 0
-  outcome = run(labeled_reel(layout), layout, profile, hold, presses, span => {
-    expect span.start == covered and span.end > span.start
-    covered = span.end
-    bytes = span.column else return
-    expect bytes[2] == 0x5a
-    (picture, index) = (Int(bytes[0]), Int(bytes[1]))
-    if edit flashes.last() is some(last)
-        and (last.end, last.picture, last.index) == (span.start, picture, index) {
-      last.end = span.end
-    } else {
-      flashes.push(Flash {
-        start: span.start,
-        end: span.end,
-        angle: span.start_angle,
-        picture,
-        index,
-      })
-    }
+  pictures: Size = 3,
+) -> Observation {
+  var sights = List<Sight>(), covered = 0
+  outcome = run(labeled_reel(layout, pictures), layout, profile, hold, presses, span => {
+    Span { start, end, start_angle, end_angle, column } = span
+    expect start == covered and end > start
+    covered = end
+    sights.push(Sight { start, end, start_angle, end_angle, column: column.map(read_label) })
   })
 
   expect covered == profile.end()
-  (outcome, flashes)
+  flashes = flashes_in(sights)
+  Observation { outcome, sights, flashes }
+}
+
+fn flashes_in(sights: [Sight]) -> List<Flash> {
+  var flashes = List<Flash>()
+  for Sight { start, end, start_angle, column, .. } in sights {
+    some(ColumnId { picture, index }) = column else continue
+    if edit flashes.last() is some(last)
+        and (last.end, last.picture, last.index) == (start, picture, index) {
+      last.end = end
+    } else {
+      flashes.push(Flash { start, end, angle: start_angle, picture, index })
+    }
+  }
+
+  flashes
 }
 
 fn story(outcome: Outcome) -> List<(Int, State)> {
@@ -69,11 +85,11 @@ fn story(outcome: Outcome) -> List<(Int, State)> {
 }
 
 fn rms_degrees(layout: Layout, profile: Profile) -> F64 {
-  360.0 * (observe(layout, profile).0.wobble.summary() else panic("it never lit")).rms
+  360.0 * (observe(layout, profile).outcome.wobble.summary() else panic("it never lit")).rms
 }
 
 test "a perfect motor shows every column, and the pictures in rotation" {
-  (outcome, flashes) = observe(kit(), steady(420))
+  Observation { outcome, flashes, .. } = observe(kit(), steady(420))
   expect story(outcome) == [(220, :showing(2)), (300, :showing(0))]
   expect outcome.columns_due == 5 * columns and flashes.size == 5 * columns
   expect outcome.columns_late == 1  // The change at 300 ms comes too late to be shifted ahead.
@@ -84,7 +100,7 @@ test "a perfect motor shows every column, and the pictures in rotation" {
 fn expect_always_painted(rpm: F64, tuning: Tuning) {
   run_ms = (20.0 * 60_000.0 / rpm).to_int() else panic("the motor turns")
   profile = steady(run_ms, rpm)
-  outcome = observe(kit(tuning, 100_000_000), profile, hold: profile.end()).0
+  outcome = observe(kit(tuning, 100_000_000), profile, hold: profile.end()).outcome
   first_turn_at = pulses_of(profile)[tuning.steady_turns + 1]
   expect outcome.events == [Event { at: first_turn_at, state: :showing(0) }]
 }
@@ -110,7 +126,7 @@ test "a rotor that jams goes dark when its pulse is 2% late, and stays dark" {
     SetPoint { at_ms: 311, rpm: 0.0 },
     SetPoint { at_ms: 600, rpm: 0.0 },
   ]
-  (outcome, flashes) = observe(kit(), profile, hold: 1000 * ms)
+  Observation { outcome, flashes, .. } = observe(kit(), profile, hold: 1000 * ms)
   expect story(outcome) == [(220, :showing(0)), (340, :overdue)]
   expect ((try flashes.last()).end - (340 * ms + 12_801)).abs() <= 3
 }
@@ -121,21 +137,21 @@ test "the lights come back after a lost pulse" {
     sensor: Flaws { dropouts: [Dropout { from_ms: 290, to_ms: 310 }] },
   }
 
-  outcome = observe(kit(), profile, hold: 1000 * ms).0
+  outcome = observe(kit(), profile, hold: 1000 * ms).outcome
   expect story(outcome)
     == [(220, :showing(0)), (300, :overdue), (340, :unsteady), (540, :showing(0))]
   expect outcome.turns == outcome.pulses + 1
 }
 
 test "a link that's too slow misses columns, and doesn't show them half shifted" {
-  (outcome, flashes) = observe(kit(serial_hz: 10_000), steady(420))
+  Observation { outcome, flashes, .. } = observe(kit(serial_hz: 10_000), steady(420))
   expect flashes.size == outcome.columns_on_time + outcome.columns_late
   expect 0 < flashes.size < outcome.columns_due
 }
 
 test "the reported wobble is the one that's seen, and following the trend cuts it" {
   profile = Profile { ..steady(2000), wander: [Wander { percent: 2.0, hz: 0.5 }] }
-  (outcome, flashes) = observe(kit(), profile, hold: 2000 * ms)
+  Observation { outcome, flashes, .. } = observe(kit(), profile, hold: 2000 * ms)
   expect_wobble(outcome, flashes.map(flash => flash.angle - F64(flash.index) / F64(columns)))
 
   rms = rms_degrees(kit(), profile)
@@ -174,7 +190,7 @@ test "a picture that stands still upside down has an offset, and no wobble" {
     false_pulses_ms: List.filled_by(10, turn => 40 * turn),
   }
 
-  summary = try observe(kit(), Profile { ..steady(400), sensor }).0.wobble.summary()
+  summary = try observe(kit(), Profile { ..steady(400), sensor }).outcome.wobble.summary()
   expect summary.offset.abs() > 0.4999 and summary.peak_to_peak < 0.0001
 }
 
@@ -187,7 +203,7 @@ test "a first turn that's upside down doesn't spoil the measure of all the rest"
   }
 
   // Over 100 turns are in place, so one that's half a turn out makes under 0.5 / sqrt(100).
-  summary = try observe(kit(), Profile { ..steady(4600), sensor }).0.wobble.summary()
+  summary = try observe(kit(), Profile { ..steady(4600), sensor }).outcome.wobble.summary()
   expect summary.rms < 0.05 and summary.offset.abs() < 0.005
 }
 
@@ -240,7 +256,7 @@ test "late and missed columns are counted as they're seen, and their wobble is m
   // The slowest link needs over two columns' time for a shift, so it never catches up to be late.
   (serial_hz, are_some_late) = each((7000, false), (10_000, true), (14_000, true))
   layout = kit(serial_hz: serial_hz)
-  (outcome, flashes) = observe(layout, profile)
+  Observation { outcome, flashes, .. } = observe(layout, profile)
   expect_wobble_of_all_columns(outcome, layout, profile)
 
   due = columns_due(layout, profile)
@@ -438,7 +454,7 @@ fn expect_the_plain_rules(
   hold: Int,
   presses: [Ticks] = [],
 ) {
-  (outcome, flashes) = observe(kit(tuning, link.hz), profile, hold, presses)
+  Observation { outcome, flashes, .. } = observe(kit(tuning, link.hz), profile, hold, presses)
   pulses = pulses_of(profile)
   turns = plain_turns(pulses, tuning)
   expect outcome.pulses == pulses.size and outcome.believed_pulses() == turns.size
@@ -473,7 +489,7 @@ test "whatever the motor and sensor do, each turn is lit just when the rules all
 
 test "whatever the motor, sensor and link do, the wobble is that of every column" (trial: Trial) {
   (layout, profile) = (kit(trial.tuning(), trial.link.hz), trial.profile())
-  outcome = observe(layout, profile, (Int(trial.hold_ms) + 1) * ms).0
+  outcome = observe(layout, profile, (Int(trial.hold_ms) + 1) * ms).outcome
   expect_wobble_of_all_columns(outcome, layout, profile)
 }
 
@@ -527,7 +543,7 @@ test "however noise is filtered, each turn is lit just when the rules allow" (tr
 
 test "however noise is filtered, the wobble is that of every column" (trial: NoisyTrial) {
   (layout, profile) = (kit(trial.tuning(), trial.base.link.hz), trial.profile())
-  expect_wobble_of_all_columns(observe(layout, profile, trial.hold()).0, layout, profile)
+  expect_wobble_of_all_columns(observe(layout, profile, trial.hold()).outcome, layout, profile)
 }
 
 // When a press comes. Most of these are ties, which times that are drawn freely would seldom make.
@@ -565,33 +581,8 @@ test "whenever the button is pressed, the wobble is the same" (
 ) {
   (layout, profile) = (kit(trial.tuning(), trial.base.link.hz), trial.profile())
   times = press_times(presses, profile, trial.hold())
-  expect observe(layout, profile, trial.hold(), times).0.wobble
-    == observe(layout, profile, trial.hold()).0.wobble
-}
-
-data Sight { start: Int, end: Int, start_angle: F64, end_angle: F64, column: List<u8>? }
-
-// Returns all that the eye is given.
-fn sights(
-  layout: Layout,
-  profile: Profile,
-  hold: Int,
-  presses: [Ticks],
-  pictures: Size = 3,
-) -> (Outcome, List<Sight>) {
-  var seen = List<Sight>()
-  outcome = run(labeled_reel(layout, pictures), layout, profile, hold, presses, span => {
-    Span { start, end, start_angle, end_angle, .. } = span
-    seen.push(Sight {
-      start,
-      end,
-      start_angle,
-      end_angle,
-      column: span.column.map(bytes => copy bytes),
-    })
-  })
-
-  (outcome, seen)
+  expect observe(layout, profile, trial.hold(), times).outcome.wobble
+    == observe(layout, profile, trial.hold()).outcome.wobble
 }
 
 type QuickBounce = Int where 1 <= it < 2000
@@ -615,11 +606,10 @@ test "ignored pulses change nothing that's seen or measured" (
   layout = kit(Tuning { debounce_us: 2000, max_strays: 7, relight: true }, link.hz / 2)
   hold = (Int(hold_ms) + 1) * ms
   times = press_times(presses, noisy, hold)
-  (clean_outcome, clean_sights) = sights(layout, clean, hold, times)
-  (noisy_outcome, noisy_sights) = sights(layout, noisy, hold, times)
-  expect noisy_sights == clean_sights and clean_outcome.relights == 1
-  expect noisy_outcome
-    == Outcome { ..clean_outcome, pulses: 14 + 42 + 7, bounces_ignored: 42, strays_ignored: 7 }
+  (without, with_noise) = (observe(layout, clean, hold, times), observe(layout, noisy, hold, times))
+  expect with_noise.sights == without.sights and without.outcome.relights == 1
+  expect with_noise.outcome
+    == Outcome { ..without.outcome, pulses: 14 + 42 + 7, bounces_ignored: 42, strays_ignored: 7 }
 }
 
 test "with one picture, presses change nothing that's seen or measured" (
@@ -627,8 +617,8 @@ test "with one picture, presses change nothing that's seen or measured" (
   presses: List<Press>,
 ) {
   (layout, profile, hold) = (kit(trial.tuning(), trial.base.link.hz), trial.profile(), trial.hold())
-  expect sights(layout, profile, hold, press_times(presses, profile, hold), pictures: 1)
-    == sights(layout, profile, hold, [], pictures: 1)
+  expect observe(layout, profile, hold, press_times(presses, profile, hold), pictures: 1)
+    == observe(layout, profile, hold, [], pictures: 1)
 }
 
 type Halvings = Int where 0 <= it <= 20
@@ -639,7 +629,7 @@ test "however slow the link, the report gives a wobble just when a light was see
   hold_ms: u8,
 ) {
   (layout, profile) = (kit(serial_hz: 1 << (20 - halvings)), steady(200 + end_ms))
-  (outcome, flashes) = observe(layout, profile, (Int(hold_ms) + 1) * ms)
+  Observation { outcome, flashes, .. } = observe(layout, profile, (Int(hold_ms) + 1) * ms)
   expect describe_run(outcome, layout, profile).contains("degrees") == not flashes.is_empty()
 }
 
@@ -691,10 +681,10 @@ test "a perfect sensor is never blamed at an even speed in the range" (
 
   run_ms = (15_000.0 * F64(quarter_turns) / trial.rpm()).ceil().to_int() else panic("it turns")
   (layout, profile) = (kit(tuning), steady(run_ms, trial.rpm()))
-  expect not describe_run(observe(layout, profile).0, layout, profile).contains("blame")
+  expect not describe_run(observe(layout, profile).outcome, layout, profile).contains("blame")
 }
 
 test "a perfect sensor isn't blamed for a pulse that's cut off by the end of the run" {
   profile = steady(20 + 40 * each(0..12) + each(-1, 0, 1))
-  expect not describe_run(observe(kit(), profile).0, kit(), profile).contains("blame")
+  expect not describe_run(observe(kit(), profile).outcome, kit(), profile).contains("blame")
 }
