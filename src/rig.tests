@@ -373,9 +373,20 @@ data PlainTurn {
   strays: Int = 0,
 }
 
+const minute = 60_000 * ms
+
+// The timer may measure a turn a tick outside the speed range.
+fn shortest_turn(tuning: Tuning) -> Int { minute.ceil_div(tuning.max_rpm) - 1 }
+fn longest_turn(tuning: Tuning) -> Int { minute / tuning.min_rpm + 1 }
+
+// Two equal turns may measure 2 ticks apart.
+fn allowed_change(tuning: Tuning, earlier: Int) -> Int {
+  max(2, earlier * tuning.steady_permille / 1000)
+}
+
 fn is_plainly_steady(tuning: Tuning, earlier: Int, later: Int) -> Bool {
-  [earlier, later].all(period => 15 * ms - 1 <= period <= 30 * ms + 1)
-    and (later - earlier).abs() <= max(2, earlier * tuning.steady_permille / 1000)
+  [earlier, later].all(period => shortest_turn(tuning) <= period <= longest_turn(tuning))
+    and (later - earlier).abs() <= allowed_change(tuning, earlier)
 }
 
 // Adds up the strays, back to the last turn that was dark, relit or had none.
@@ -411,7 +422,7 @@ fn plain_turns(pulses: [Int], tuning: Tuning) -> List<PlainTurn> {
     previous = turns[turns.size - 1]
     (earlier, gap) = (previous.last_turn, start - previous.start)
     is_painted = previous.deadline is some(deadline) and start < deadline
-    shortest = max(15 * ms - 1, earlier - max(2, earlier * tuning.steady_permille / 1000))
+    shortest = max(shortest_turn(tuning), earlier - allowed_change(tuning, earlier))
     if is_painted and gap < shortest and plain_stray_count(turns) < tuning.max_strays {
       turns[turns.size - 1].strays += 1
       continue
@@ -447,19 +458,18 @@ fn plain_picture(time: Int, hold: Int, presses: [Ticks]) -> Int {
 }
 
 // A half-shifted column would make the chain panic.
-fn expect_the_plain_rules(
-  tuning: Tuning,
-  link: Link,
-  profile: Profile,
-  hold: Int,
-  presses: [Ticks] = [],
-) {
-  Observation { outcome, flashes, .. } = observe(kit(tuning, link.hz), profile, hold, presses)
+fn expect_the_plain_rules(layout: Layout, profile: Profile, hold: Int, presses: [Ticks] = []) {
+  Observation { outcome, flashes, .. } = observe(layout, profile, hold, presses)
   pulses = pulses_of(profile)
-  turns = plain_turns(pulses, tuning)
+  turns = plain_turns(pulses, layout.controller)
   expect outcome.pulses == pulses.size and outcome.believed_pulses() == turns.size
   expect outcome.strays_ignored == turns.sum(turn => turn.strays)
   expect outcome.relights == turns.count(turn => turn.is_relit)
+
+  // The kit's one light takes 24 bits. A link surely keeps up if it needs a tenth of a column's
+  // time.
+  shift = (24 * 1000 * ms).ceil_div(layout.serial_hz)
+  keeps_up = 10 * shift * layout.columns <= shortest_turn(layout.controller)
 
   var checked = 0
   for i, PlainTurn { start, deadline, .. } in turns {
@@ -472,8 +482,9 @@ fn expect_the_plain_rules(
     for k in 1..turn.size { expect turn[k - 1].index < turn[k].index }
 
     // With a link that keeps up, a turn that may be lit is, from its first column to its end.
-    if link is :quick and end - start > ms {
-      expect (try turn.first()).start - start <= 77 and (try turn.last()).end == end
+    // That column is a shift late if the pulse is early, or its picture was only just asked for.
+    if keeps_up and end - start > ms {
+      expect (try turn.first()).start - start <= shift and (try turn.last()).end == end
       for k, flash in turn {
         expect flash.index == k and (k == 0 or turn[k - 1].end == flash.start)
       }
@@ -484,7 +495,11 @@ fn expect_the_plain_rules(
 }
 
 test "whatever the motor and sensor do, each turn is lit just when the rules allow" (trial: Trial) {
-  expect_the_plain_rules(trial.tuning(), trial.link, trial.profile(), (Int(trial.hold_ms) + 1) * ms)
+  expect_the_plain_rules(
+    kit(trial.tuning(), trial.link.hz),
+    trial.profile(),
+    (Int(trial.hold_ms) + 1) * ms,
+  )
 }
 
 test "whatever the motor, sensor and link do, the wobble is that of every column" (trial: Trial) {
@@ -538,7 +553,7 @@ fn NoisyTrial.profile(self) -> Profile {
 }
 
 test "however noise is filtered, each turn is lit just when the rules allow" (trial: NoisyTrial) {
-  expect_the_plain_rules(trial.tuning(), trial.base.link, trial.profile(), trial.hold())
+  expect_the_plain_rules(kit(trial.tuning(), trial.base.link.hz), trial.profile(), trial.hold())
 }
 
 test "however noise is filtered, the wobble is that of every column" (trial: NoisyTrial) {
@@ -572,7 +587,12 @@ test "whenever the button is pressed, each turn shows just the picture last aske
   presses: List<Press>,
 ) {
   times = press_times(presses, trial.profile(), trial.hold())
-  expect_the_plain_rules(trial.tuning(), trial.base.link, trial.profile(), trial.hold(), times)
+  expect_the_plain_rules(
+    kit(trial.tuning(), trial.base.link.hz),
+    trial.profile(),
+    trial.hold(),
+    times,
+  )
 }
 
 test "whenever the button is pressed, the wobble is the same" (
