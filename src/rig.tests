@@ -300,6 +300,7 @@ test "a turn whose first column is under half a tick long makes no empty span" {
 type RunMs = Int where 0 <= it <= 600
 type SpeedChange = Int where -100 <= it <= 100
 type FewTurns = Int where 1 <= it <= 4
+type HoldMs = Int where 1 <= it <= 256
 
 table Link | hz: Int {
   quick    | 5_000_000
@@ -307,40 +308,53 @@ table Link | hz: Int {
   slow     | 18_000
 }
 
-data Trial {
-  link: Link,
+// The controller's settings that every kind of trial varies.
+data Tolerances {
   steady_turns: FewTurns,
   steady_permille: Permille,
   overdue_permille: Permille,
   trend_percent: Percent,
-  speed_changes: [SpeedChange; 2],  // in percent
-  wander_permille: u8,
-  jitter_us: u8,
-  dropout: RunMs?,
-  false_pulse: RunMs?,
-  hold_ms: u8,
-  seed: u8,
 }
 
-fn Trial.tuning(self) -> Tuning {
-  Tuning {
-    min_rpm: 2000,
-    max_rpm: 4000,
-    steady_turns: @steady_turns,
-    steady_permille: @steady_permille,
-    overdue_permille: @overdue_permille,
-    trend_percent: @trend_percent,
+fn Tolerances.tuning(self, min_rpm: Rpm, max_rpm: Rpm) -> Tuning {
+  Tolerances { steady_turns, steady_permille, overdue_permille, trend_percent } = self
+  Tuning { min_rpm, max_rpm, steady_turns, steady_permille, overdue_permille, trend_percent }
+}
+
+// What a rough trial and a noisy one have in common. Both start at 3000 rpm, and last 600 ms.
+data Setup { link: Link, tolerances: Tolerances, jitter_us: u8, hold_ms: HoldMs, seed: u8 }
+
+fn Setup.tuning(self) -> Tuning { @tolerances.tuning(min_rpm: 2000, max_rpm: 4000) }
+
+fn Setup.hold(self) -> Int { @hold_ms * ms }
+
+fn Setup.profile(self, steady_ms: Int, wander_percent: F64) -> Profile {
+  Profile {
+    ..steady(steady_ms, 3000.0),
+    wander: [Wander { percent: wander_percent, hz: 1.3 }],
+    sensor: Flaws { jitter_us: @jitter_us },
+    seed: @seed,
   }
 }
 
-fn Trial.profile(self) -> Profile {
-  var profile = Profile { ..steady(200, 3000.0), seed: @seed }
+// A motor that may wander widely, stall or double its speed, with a controller that filters
+// nothing.
+data RoughTrial {
+  setup: Setup,
+  speed_changes: [SpeedChange; 2],  // in percent
+  wander_permille: u8,
+  dropout: RunMs?,
+  false_pulse: RunMs?,
+}
+
+fn RoughTrial.layout(self) -> Layout { kit(@setup.tuning(), @setup.link.hz) }
+
+fn RoughTrial.profile(self) -> Profile {
+  var profile = @setup.profile(steady_ms: 200, wander_percent: F64(@wander_permille) / 10.0)
   for i, change in @speed_changes {
     profile.speed.push(SetPoint { at_ms: 400 + 200 * i, rpm: 3000.0 + 30.0 * F64(change) })
   }
 
-  profile.wander.push(Wander { percent: F64(@wander_permille) / 10.0, hz: 1.3 })
-  profile.sensor.jitter_us = @jitter_us
   if @dropout is some(at) {
     profile.sensor.dropouts.push(Dropout { from_ms: at, to_ms: at + 25 })
   }
@@ -494,17 +508,17 @@ fn expect_the_plain_rules(layout: Layout, profile: Profile, hold: Int, presses: 
   expect checked == flashes.size
 }
 
-test "whatever the motor and sensor do, each turn is lit just when the rules allow" (trial: Trial) {
-  expect_the_plain_rules(
-    kit(trial.tuning(), trial.link.hz),
-    trial.profile(),
-    (Int(trial.hold_ms) + 1) * ms,
-  )
+test "whatever the motor and sensor do, each turn is lit just when the rules allow" (
+  trial: RoughTrial,
+) {
+  expect_the_plain_rules(trial.layout(), trial.profile(), trial.setup.hold())
 }
 
-test "whatever the motor, sensor and link do, the wobble is that of every column" (trial: Trial) {
-  (layout, profile) = (kit(trial.tuning(), trial.link.hz), trial.profile())
-  outcome = observe(layout, profile, (Int(trial.hold_ms) + 1) * ms).outcome
+test "whatever the motor, sensor and link do, the wobble is that of every column" (
+  trial: RoughTrial,
+) {
+  (layout, profile) = (trial.layout(), trial.profile())
+  outcome = observe(layout, profile, trial.setup.hold()).outcome
   expect_wobble_of_all_columns(outcome, layout, profile)
 }
 
@@ -518,7 +532,8 @@ type Fault = nothing | lost_pulse | false_pulse(TurnMs) | false_pulses(TurnMs, T
 
 // A motor that's steady enough to be painted most of the time, with a fault in many of its turns.
 data NoisyTrial {
-  base: Trial,
+  setup: Setup,
+  wander_hundredths: u8,  // of a percent
   debounce_us: DebounceTime,
   max_strays: FewStrays,
   relight: Bool,
@@ -526,18 +541,15 @@ data NoisyTrial {
   faults: [Fault; 12],
 }
 
-fn NoisyTrial.tuning(self) -> Tuning {
-  Tuning { ..@base.tuning(), debounce_us: @debounce_us, max_strays: @max_strays, relight: @relight }
+fn NoisyTrial.layout(self) -> Layout {
+  NoisyTrial { debounce_us, max_strays, relight, .. } = self
+  kit(Tuning { ..@setup.tuning(), debounce_us, max_strays, relight }, @setup.link.hz)
 }
-
-fn NoisyTrial.hold(self) -> Int { (Int(@base.hold_ms) + 1) * ms }
 
 // The faults come in two bursts, each after enough clean turns to bring the lights on.
 fn NoisyTrial.profile(self) -> Profile {
-  var profile = Profile { ..steady(600, 3000.0), seed: @base.seed }
-  profile.wander.push(Wander { percent: F64(@base.wander_permille) / 100.0, hz: 1.3 })
+  var profile = @setup.profile(steady_ms: 600, wander_percent: F64(@wander_hundredths) / 100.0)
   edit sensor = profile.sensor
-  sensor.jitter_us = @base.jitter_us
   if @bounce_us is some(delay) { sensor.bounces_us = [delay] }
   for i, fault in @faults {
     start = 20 * (i + if i < 6 { 7 } else { 14 })
@@ -553,12 +565,16 @@ fn NoisyTrial.profile(self) -> Profile {
 }
 
 test "however noise is filtered, each turn is lit just when the rules allow" (trial: NoisyTrial) {
-  expect_the_plain_rules(kit(trial.tuning(), trial.base.link.hz), trial.profile(), trial.hold())
+  expect_the_plain_rules(trial.layout(), trial.profile(), trial.setup.hold())
 }
 
 test "however noise is filtered, the wobble is that of every column" (trial: NoisyTrial) {
-  (layout, profile) = (kit(trial.tuning(), trial.base.link.hz), trial.profile())
-  expect_wobble_of_all_columns(observe(layout, profile, trial.hold()).outcome, layout, profile)
+  (layout, profile) = (trial.layout(), trial.profile())
+  expect_wobble_of_all_columns(
+    observe(layout, profile, trial.setup.hold()).outcome,
+    layout,
+    profile,
+  )
 }
 
 // When a press comes. Most of these are ties, which times that are drawn freely would seldom make.
@@ -586,23 +602,17 @@ test "whenever the button is pressed, each turn shows just the picture last aske
   trial: NoisyTrial,
   presses: List<Press>,
 ) {
-  times = press_times(presses, trial.profile(), trial.hold())
-  expect_the_plain_rules(
-    kit(trial.tuning(), trial.base.link.hz),
-    trial.profile(),
-    trial.hold(),
-    times,
-  )
+  (layout, profile, hold) = (trial.layout(), trial.profile(), trial.setup.hold())
+  expect_the_plain_rules(layout, profile, hold, press_times(presses, profile, hold))
 }
 
 test "whenever the button is pressed, the wobble is the same" (
   trial: NoisyTrial,
   presses: List<Press>,
 ) {
-  (layout, profile) = (kit(trial.tuning(), trial.base.link.hz), trial.profile())
-  times = press_times(presses, profile, trial.hold())
-  expect observe(layout, profile, trial.hold(), times).outcome.wobble
-    == observe(layout, profile, trial.hold()).outcome.wobble
+  (layout, profile, hold) = (trial.layout(), trial.profile(), trial.setup.hold())
+  expect observe(layout, profile, hold, press_times(presses, profile, hold)).outcome.wobble
+    == observe(layout, profile, hold).outcome.wobble
 }
 
 type QuickBounce = Int where 1 <= it < 2000
@@ -612,7 +622,7 @@ test "ignored pulses change nothing that's seen or measured" (
   link: Link,
   bounces_us: [QuickBounce; 3],
   strays_ms: [MidTurnMs; 7],
-  hold_ms: u8,
+  hold_ms: HoldMs,
   presses: List<Press>,
   seed: u8,
 ) {
@@ -624,7 +634,7 @@ test "ignored pulses change nothing that's seen or measured" (
   noisy.sensor.false_pulses_ms = List.filled_by(7, turn => 220 + 40 * turn + strays_ms[turn])
 
   layout = kit(Tuning { debounce_us: 2000, max_strays: 7, relight: true }, link.hz / 2)
-  hold = (Int(hold_ms) + 1) * ms
+  hold = hold_ms * ms
   times = press_times(presses, noisy, hold)
   (without, with_noise) = (observe(layout, clean, hold, times), observe(layout, noisy, hold, times))
   expect with_noise.sights == without.sights and without.outcome.relights == 1
@@ -636,7 +646,7 @@ test "with one picture, presses change nothing that's seen or measured" (
   trial: NoisyTrial,
   presses: List<Press>,
 ) {
-  (layout, profile, hold) = (kit(trial.tuning(), trial.base.link.hz), trial.profile(), trial.hold())
+  (layout, profile, hold) = (trial.layout(), trial.profile(), trial.setup.hold())
   expect observe(layout, profile, hold, press_times(presses, profile, hold), pictures: 1)
     == observe(layout, profile, hold, [], pictures: 1)
 }
@@ -646,38 +656,23 @@ type Halvings = Int where 0 <= it <= 20
 test "however slow the link, the report gives a wobble just when a light was seen" (
   halvings: Halvings,
   end_ms: RunMs,
-  hold_ms: u8,
+  hold_ms: HoldMs,
 ) {
   (layout, profile) = (kit(serial_hz: 1 << (20 - halvings)), steady(200 + end_ms))
-  Observation { outcome, flashes, .. } = observe(layout, profile, (Int(hold_ms) + 1) * ms)
+  Observation { outcome, flashes, .. } = observe(layout, profile, hold_ms * ms)
   expect describe_run(outcome, layout, profile).contains("degrees") == not flashes.is_empty()
 }
 
 type RpmTenths = Int where 0 <= it <= 9
 
-data SettledTrial {
-  whole_rpm: Rpm,
-  tenths: RpmTenths,
-  steady_turns: FewTurns,
-  steady_permille: Permille,
-  overdue_permille: Permille,
-  trend_percent: Percent,
-}
+// A perfect motor, and a controller with the narrowest range that has its speed.
+data SettledTrial { whole_rpm: Rpm, tenths: RpmTenths, tolerances: Tolerances }
 
 fn SettledTrial.max_rpm(self) -> Rpm { min(@whole_rpm + @tenths.sign(), 100_000) }
 
 fn SettledTrial.rpm(self) -> F64 { min(F64(@whole_rpm) + F64(@tenths) / 10.0, F64(@max_rpm())) }
 
-fn SettledTrial.tuning(self) -> Tuning {
-  Tuning {
-    min_rpm: @whole_rpm,
-    max_rpm: @max_rpm(),
-    steady_turns: @steady_turns,
-    steady_permille: @steady_permille,
-    overdue_permille: @overdue_permille,
-    trend_percent: @trend_percent,
-  }
-}
+fn SettledTrial.tuning(self) -> Tuning { @tolerances.tuning(@whole_rpm, @max_rpm()) }
 
 test "however it's tuned, a perfect motor is painted in the narrowest range" (trial: SettledTrial) {
   expect_always_painted(trial.rpm(), trial.tuning())
