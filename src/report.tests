@@ -1,17 +1,20 @@
 import ./layout { Arm }
 import ./motor { SetPoint }
+import ./predictor { Tuning }
 import ./rig { Event }
+import ./testing/bench { Observation, kit, ms, observe, steady }
+import ./testing/trials { FewStrays, HoldMs, RunMs, SettledTrial }
 import ./wobble { Wobble }
 
 // The rim is 100 mm from the hub.
-fn kit() -> Layout {
+fn large_kit() -> Layout {
   arms: List<Arm> = [Arm { lights: 2, first_mm: 9.0, last_mm: 99.0 }]
   Layout { columns: 1200, bits: 8, serial_hz: 700_000, light_mm: 2.0, arms }
 }
 
 fn described(outcome: Outcome) -> Text {
   speed: List<SetPoint> = [SetPoint { at_ms: 0, rpm: 1.0 }, SetPoint { at_ms: 2500, rpm: 1.0 }]
-  describe_run(outcome, kit(), Profile { speed })
+  describe_run(outcome, large_kit(), Profile { speed })
 }
 
 fn wobble_of(errors: [F64]) -> Wobble {
@@ -120,10 +123,50 @@ test "however a run went, its last line blames the sensor just if the pulses are
 
 test "the link's top speed is rounded down, from a shift that's rounded up" {
   // 48 bits take 1,097.1 ticks, so 1,098, and 1,200 of those fit in a turn at 728.6 rpm.
-  layout = kit()
+  layout = large_kit()
   var reel = Reel(layout.format(), layout.columns)
   reel.add_picture((_, edit _levels) => {})
   expect describe_reel(reel, layout)
     == "packed   1 picture of 1,200 columns, 6 bytes to a column, 7,200 bytes in all\n"
       + "link     68.6 us to shift a column, which keeps up to 728 rpm\n"
+}
+
+// The rest of this file describes real runs of the rig.
+
+type Halvings = Int where 0 <= it <= 20
+
+test "however slow the link, the report gives a wobble just when a light was seen" (
+  halvings: Halvings,
+  end_ms: RunMs,
+  hold_ms: HoldMs,
+) {
+  (layout, profile) = (kit(serial_hz: 1 << (20 - halvings)), steady(200 + end_ms))
+  Observation { outcome, flashes, .. } = observe(layout, profile, hold_ms * ms)
+  expect describe_run(outcome, layout, profile).contains("degrees") == not flashes.is_empty()
+}
+
+type Quarters = Int where 1 <= it <= 100
+
+test "a perfect sensor is never blamed at an even speed in the range" (
+  trial: SettledTrial,
+  max_strays: FewStrays,
+  relight: Bool,
+  quarter_turns: Quarters,
+) {
+  // The longest debounce time that's allowed is half a turn.
+  tuning = Tuning {
+    ..trial.tuning(),
+    debounce_us: 30_000_000 / trial.max_rpm(),
+    max_strays,
+    relight,
+  }
+
+  run_ms = (15_000.0 * F64(quarter_turns) / trial.rpm()).ceil().to_int() else panic("it turns")
+  (layout, profile) = (kit(tuning), steady(run_ms, trial.rpm()))
+  expect not describe_run(observe(layout, profile).outcome, layout, profile).contains("blame")
+}
+
+test "a perfect sensor isn't blamed for a pulse that's cut off by the end of the run" {
+  profile = steady(20 + 40 * each(0..12) + each(-1, 0, 1))
+  expect not describe_run(observe(kit(), profile).outcome, kit(), profile).contains("blame")
 }

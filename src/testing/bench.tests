@@ -63,6 +63,10 @@ pub fn observe(
   Observation { outcome, sights, flashes }
 }
 
+pub fn rms_degrees(layout: Layout, profile: Profile) -> F64 {
+  360.0 * (observe(layout, profile).outcome.wobble.summary() else panic("it never lit")).rms
+}
+
 // Returns pictures whose bytes say which picture and column they are.
 fn labeled_reel(layout: Layout, pictures: Size) -> Reel {
   var reel = Reel(layout.format(), columns)
