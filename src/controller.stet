@@ -93,6 +93,9 @@ pub fn Controller.alarm(self) -> Int? {
 // Returns what `on_pulse` would make of a pulse at this time.
 pub fn Controller.verdict(self, now: Ticks) -> Verdict { @filter.verdict(@predictor, now) }
 
+// Whether the last believed pulse started a turn by a relight.
+pub fn Controller.is_relit(self) -> Bool { @predictor.is_relit }
+
 pub fn Controller.on_pulse(edit self, now: Ticks) -> Verdict {
   claim result == (old self).verdict(now) and @filter.last_heard == now
 

@@ -90,18 +90,7 @@ fn Rig.run_columns(edit self, step: Step, watch: fn(Span)) {
       @observe(now, angle)
     }
 
-    while @sensor.next_pulse() == now { @deliver_pulse(now, angle) }
-
-    // An ignored pulse doesn't even end a span, which could change how the view is rounded.
-    var end = min(step.end, min(@next_wake, @playlist.next_change))
-    while @sensor.next_pulse() is some(at) and at < end {
-      if @board.controller.verdict(at) is :believed {
-        end = at
-      } else {
-        @deliver_pulse(at, step.angle_at(at))
-      }
-    }
-
+    end = @advance_sensor(step, now)
     if end == now { continue }  // A turn's first column can be too short to last a tick.
     end_angle = step.angle_at(end)
     watch(Span {
@@ -113,6 +102,21 @@ fn Rig.run_columns(edit self, step: Step, watch: fn(Span)) {
     })
 
     (now, angle) = (end, end_angle)
+  }
+}
+
+// Delivers the pulses that come now, and then any that are ignored, up to the end of the span that
+// starts now. Returns that end. An ignored pulse doesn't end a span, since that could change how
+// the view is rounded.
+fn Rig.advance_sensor(edit self, step: Step, now: Ticks) -> Ticks {
+  loop {
+    end = min(step.end, min(@next_wake, @playlist.next_change))
+    at = @sensor.next_pulse() else return end
+    if at > now and (at >= end or @board.controller.verdict(at) is :believed) {
+      return min(at, end)
+    }
+
+    @deliver_pulse(at, step.angle_at(at))
   }
 }
 
@@ -130,6 +134,7 @@ fn Rig.deliver_pulse(edit self, now: Ticks, angle: F64) {
     :bounce => @outcome.bounces_ignored += 1
     :stray => @outcome.strays_ignored += 1
     :believed => {
+      @outcome.relights += Int(@board.controller.is_relit())
       @columns_begun = 0
       @observe(now, angle)
     }
@@ -139,26 +144,44 @@ fn Rig.deliver_pulse(edit self, now: Ticks, angle: F64) {
 // Takes note of what an interrupt has changed.
 fn Rig.observe(edit self, now: Ticks, angle: F64) {
   @next_wake = @board.next_wake(no_limit)
-  is_lit = @board.chain.lit_column() is not none
-  if @board.controller.mode is :painting(turn) and turn.sweep.column >= @columns_begun {
-    column = turn.sweep.column
+  due = @newly_due_columns()
+  @measure_wobble(due, angle)
+  @count_columns(due)
+  @columns_begun += due
+  @list_change(now)
+}
 
-    // Columns that are shorter than a tick come due several at a time.
-    for due in @columns_begun..=column { @outcome.wobble.add(angle, F64(due) * @turns_per_column) }
-    @outcome.columns_due += column + 1 - @columns_begun
+// Returns how many columns have come due since the last interrupt. There may be several, if they're
+// shorter than a tick.
+fn Rig.newly_due_columns(self) -> Size {
+  :painting(turn) = @board.controller.mode else return 0
+  turn.sweep.column + 1 - @columns_begun
+}
+
+fn Rig.measure_wobble(edit self, due: Size, angle: F64) {
+  for column in @columns_begun..@columns_begun + due {
+    @outcome.wobble.add(angle, F64(column) * @turns_per_column)
+  }
+}
+
+// A column is on time if it's lit as it comes due, and late if a later interrupt lights it.
+fn Rig.count_columns(edit self, due: Size) {
+  is_lit = @board.chain.lit_column() is not none
+  if due > 0 {
+    @outcome.columns_due += due
     @outcome.columns_on_time += Int(is_lit)
-    @columns_begun = column + 1
   } else if is_lit and not @was_lit {
     @outcome.columns_late += 1
   }
 
   @was_lit = is_lit
+}
+
+fn Rig.list_change(edit self, now: Ticks) {
   state = state_of(@board.controller.mode)
-  if state != @state {
-    if @state is :overdue and state is :showing(_) { @outcome.relights += 1 }
-    @state = state
-    @outcome.events.push(Event { at: now, state })
-  }
+  if state == @state { return }
+  @state = state
+  @outcome.events.push(Event { at: now, state })
 }
 
 fn state_of(mode: Mode) -> State {

@@ -15,7 +15,10 @@ import sys
 
 PROGRAM = os.environ["PROGRAM"]
 LOOP = "run_columns"
-ONCE_A_TURN = "deliver_pulse"
+
+# This runs for every pulse, and divides to start a turn. The loop asks for the verdict on a pulse
+# before it gets there, so telling noise from a real pulse is searched too.
+PULSE_HANDLER = "deliver_pulse"
 
 # The runtime's functions, as an optimized build and a development build name them. A list only
 # grows now and then, to hold the simulation's results.
@@ -57,7 +60,7 @@ def divisions(code, own):
             assert target, f"can't follow {text} at {at:x}"
             if target[2].startswith(ENDS_THE_PROGRAM):
                 falls_through = falls_through and not text.startswith("call")
-            elif not target[2].startswith(GROWS_A_LIST) and ONCE_A_TURN not in target[2]:
+            elif not target[2].startswith(GROWS_A_LIST) and PULSE_HANDLER not in target[2]:
                 if at not in own or not target[2].startswith(function):
                     waiting.append(int(target[1], 16))
         if falls_through:
@@ -71,9 +74,9 @@ if platform.machine() != "x86_64" or not (shutil.which("objdump") and shutil.whi
 
 code = disassemble()
 stacks = origins(code)
-per_turn = {at for at, stack in stacks.items() if ONCE_A_TURN in stack}
-per_column = {at for at, stack in stacks.items() if LOOP in stack} - per_turn
+per_pulse = {at for at, stack in stacks.items() if PULSE_HANDLER in stack}
+per_column = {at for at, stack in stacks.items() if LOOP in stack} - per_pulse
 assert not divisions(code, per_column), divisions(code, per_column)
 
 # This shows that the search does find a division where there is one.
-assert divisions(code, per_turn)
+assert divisions(code, per_pulse)
