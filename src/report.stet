@@ -29,14 +29,48 @@ pub fn describe_run(outcome: Outcome, layout: Layout, profile: Profile) -> Text 
   text.add(describe_change(0, :unsteady))
   for event in outcome.events { text.add(describe_change(event.at, event.state)) }
   if outcome.believed_pulses() < outcome.pulses or outcome.relights > 0 {
+    text.add(describe_sensor(outcome))
+  }
+
+  if outcome.was_ever_steady() { text.add(describe_columns(outcome)) }
+  text + describe_wobble(outcome, layout) + describe_warnings(outcome)
+}
+
+fn describe_sensor(outcome: Outcome) -> Text {
+  "sensor   {outcome.bounces_ignored.with_noun("bounce", "bounces")} ignored, "
+    + "{outcome.strays_ignored.with_noun("stray", "strays")} ignored, "
+    + "{outcome.relights.with_noun("relight", "relights")}\n"
+}
+
+fn describe_columns(outcome: Outcome) -> Text {
+  "columns  {outcome.columns_on_time.with_commas()} on time, "
+    + "{outcome.columns_late.with_commas()} late, {outcome.columns_missed().with_commas()} missed\n"
+}
+
+// Gives the wobble and the offset that it's measured around, or else why there are none.
+fn describe_wobble(outcome: Outcome, layout: Layout) -> Text {
+  if outcome.was_ever_lit() and outcome.wobble.summary() is some(wobble) {
+    direction = if wobble.offset < 0.0 { "counterclockwise" } else { "clockwise" }
+    "wobble   {describe_angle(wobble.rms, layout)} rms\n"
+      + "         {describe_angle(wobble.peak_to_peak, layout)} peak to peak\n"
+      + "offset   {describe_angle(wobble.offset.abs(), layout)} {direction}\n"
+  } else if outcome.was_ever_steady() {
+    "wobble   not measured, since the link was too slow to light any column\n"
+  } else {
+    range = "{layout.controller.min_rpm} to {layout.controller.max_rpm} rpm"
+    "wobble   not measured, since the speed was never steady within {range}\n"
+  }
+}
+
+fn describe_warnings(outcome: Outcome) -> Text {
+  var text = ""
+  late_or_missed = outcome.columns_late + outcome.columns_missed()
+  if outcome.was_ever_lit() and 10 * late_or_missed > outcome.columns_due {
     text.add(
-      "sensor   {outcome.bounces_ignored.with_noun("bounce", "bounces")} ignored, "
-        + "{outcome.strays_ignored.with_noun("stray", "strays")} ignored, "
-        + "{outcome.relights.with_noun("relight", "relights")}\n"
+      "warning  more than a tenth of the columns were late or missed, which the wobble doesn't show\n"
     )
   }
 
-  text.add(describe_columns(outcome, layout))
   if sensor_fault(outcome) is some(fault) {
     text.add(
       "warning  {fault.name} pulses were believed than there were turns, so the sensor may be to blame\n"
@@ -61,36 +95,8 @@ fn sensor_fault(outcome: Outcome) -> SensorFault? {
 
   extra = outcome.believed_pulses() - outcome.turns
   allowed = max(1, outcome.turns / 10)
-  was_steady = outcome.wobble.samples != 0
-  if extra > allowed or (extra > 0 and not was_steady) { return :more }
+  if extra > allowed or (extra > 0 and not outcome.was_ever_steady()) { return :more }
   if extra < -allowed { :fewer } else { none }
-}
-
-fn describe_columns(outcome: Outcome, layout: Layout) -> Text {
-  wobble = outcome.wobble.summary() else {
-    range = "{layout.controller.min_rpm} to {layout.controller.max_rpm} rpm"
-    return "wobble   not measured, since the speed was never steady within {range}\n"
-  }
-
-  missed = outcome.columns_due - outcome.columns_on_time - outcome.columns_late
-  var text = "columns  {outcome.columns_on_time.with_commas()} on time, {outcome.columns_late.with_commas()} late, {missed.with_commas()} missed\n"
-
-  if missed == outcome.columns_due {
-    return text + "wobble   not measured, since the link was too slow to light any column\n"
-  }
-
-  text.add("wobble   {describe_angle(wobble.rms, layout)} rms\n")
-  text.add("         {describe_angle(wobble.peak_to_peak, layout)} peak to peak\n")
-
-  direction = if wobble.offset < 0.0 { "counterclockwise" } else { "clockwise" }
-  text.add("offset   {describe_angle(wobble.offset.abs(), layout)} {direction}\n")
-  if 10 * (outcome.columns_late + missed) > outcome.columns_due {
-    text.add(
-      "warning  more than a tenth of the columns were late or missed, which the wobble doesn't show\n"
-    )
-  }
-
-  text
 }
 
 pub fn seconds(time: Ticks) -> Text { "{(F64(time) / F64(ticks_per_second)).to_fixed(3)}s" }

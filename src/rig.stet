@@ -32,6 +32,13 @@ pub data Outcome {
 
 pub fn Outcome.believed_pulses(self) -> Int { @pulses - @bounces_ignored - @strays_ignored }
 
+pub fn Outcome.columns_missed(self) -> Int { @columns_due - @columns_on_time - @columns_late }
+
+// A steady speed starts a painted turn, whose first column is measured at once, even if it's dark.
+pub fn Outcome.was_ever_steady(self) -> Bool { @wobble.samples != 0 }
+
+pub fn Outcome.was_ever_lit(self) -> Bool { @columns_on_time > 0 or @columns_late > 0 }
+
 const no_limit = 1 << 60
 
 type Rig {
