@@ -1,7 +1,7 @@
 // The kit as its designer describes it: where the lights are, and how they're driven.
 import json { Json }
 import ./chain { SerialHz }
-import ./packing { Depth, Format, LightCount }
+import ./packing { Depth, Format, LightCount, channels_per_light }
 import ./predictor { Tuning }
 import ./sweep { ColumnCount }
 
@@ -32,6 +32,34 @@ fn count_lights(arms: [Arm]) -> Int { arms.sum(arm => Int(arm.lights)) }
 
 pub fn Layout.format(self) -> Format { Format { lights: count_lights(@arms), bits: @bits } }
 
+// Where a light is. Distances are from the hub, along its arm.
+pub data Light {
+  turns: F64,      // its arm's angle
+  radius_mm: F64,  // to its middle
+  inner_mm: F64,   // negative if it lies across the hub
+  outer_mm: F64,
+  first_channel: Size,  // its red, which green and blue follow
+}
+
+// Returns the lights of all the arms, in the order that they're chained.
+pub fn Layout.lights(self) -> List<Light> {
+  var lights = List<Light>()
+  for arm in @arms {
+    for number in 0..arm.lights {
+      radius_mm = arm.radius_mm(number)
+      lights.push(Light {
+        turns: arm.turns(),
+        radius_mm,
+        inner_mm: radius_mm - @light_mm / 2.0,
+        outer_mm: radius_mm + @light_mm / 2.0,
+        first_channel: channels_per_light * lights.size,
+      })
+    }
+  }
+
+  lights
+}
+
 // Returns the radius of the disc that the lights sweep, out to the far edge of the last.
 pub fn Layout.radius_mm(self) -> F64 {
   var farthest = 0.0
@@ -43,10 +71,10 @@ pub fn Layout.radius_mm(self) -> F64 {
 }
 
 // Returns how far one of the arm's lights is from the hub.
-pub fn Arm.radius_mm(self, light: Size) -> F64 {
+fn Arm.radius_mm(self, light: Size) -> F64 {
   if light == 0 { return @first_mm }
   @first_mm + (@last_mm - @first_mm) * F64(light) / F64(@lights - 1)
 }
 
 // Returns the arm's angle as a fraction of a turn.
-pub fn Arm.turns(self) -> F64 { @degrees / 360.0 }
+fn Arm.turns(self) -> F64 { @degrees / 360.0 }

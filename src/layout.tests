@@ -16,6 +16,13 @@ test "a layout places each light, whichever way its arm is wired" {
   expect layout.controller == Tuning { min_rpm: 900 }
 }
 
+test "the lights are listed along the chain, from one arm on to the next" {
+  lights = read_layout(two_arms).lights()
+  expect lights.map(light => light.radius_mm) == [10.0, 20.0, 30.0, 35.0, 15.0]
+  expect lights[3]
+    == Light { turns: 0.5, radius_mm: 35.0, inner_mm: 33.0, outer_mm: 37.0, first_channel: 9 }
+}
+
 test "a number that's out of range, or a misspelled name, is refused" {
   (good, bad) = each(
     (`"columns": 360`, `"columns": 1`),

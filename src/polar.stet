@@ -4,7 +4,7 @@
 // of a turn past the index. A picture is centered on the hub, with its longer side across the disc.
 import math { tau }
 import ./coverage { Average, Point }
-import ./layout { Layout }
+import ./layout { Layout, Light }
 import ./packing { Reel, channels_per_light }
 import ./picture { Picture }
 
@@ -18,33 +18,28 @@ const max_work = 2e9
 
 data Direction { right: F64, down: F64 }
 
-// Where a light's edges are along its arm, in pixels from the hub. `inner` is negative if the light
-// lies across the hub.
-data Edges { inner: F64, outer: F64 }
-
 pub fn add_picture(edit reel: Reel, layout: Layout, picture: Picture) {
   require reel.format == layout.format() and reel.columns == layout.columns
 
-  edges = light_edges(layout, picture)
+  lights = layout.lights()
+  arms = lights.chunks_by(light => light.turns)  // An arm's lights share their directions.
+  scale = pixels_per_mm(layout, picture)
   chords = chords_per_column(layout)
   full_level = reel.format.full_level()
   var errors = List.filled_by(reel.format.channels(), starting_error)
   var directions = List.filled(chords + 1, direction(0.0))
   reel.add_picture((column, edit levels) => {
-    var light = 0
-    for arm in layout.arms {
+    for arm in arms {
       for chord, edit toward in directions {
         toward =
-          direction(arm.turns() + (F64(column) + F64(chord) / F64(chords)) / F64(layout.columns))
+          direction(arm[0].turns + (F64(column) + F64(chord) / F64(chords)) / F64(layout.columns))
       }
 
-      for _ in 0..arm.lights {
-        for primary, amount in patch_color(picture, directions, edges[light]) {
-          channel = channels_per_light * light + primary
+      for light in arm {
+        for primary, amount in patch_color(picture, directions, light, scale) {
+          channel = light.first_channel + primary
           levels[channel] = dither(amount, full_level, edit errors[channel])
         }
-
-        light += 1
       }
     }
   })
@@ -62,14 +57,6 @@ fn pixels_per_mm(layout: Layout, picture: Picture) -> F64 {
   F64(max(picture.width, picture.height)) / (2.0 * layout.radius_mm())
 }
 
-fn light_edges(layout: Layout, picture: Picture) -> List<Edges> {
-  scale = pixels_per_mm(layout, picture)
-  layout.arms.flat_map(arm => List.filled_by(arm.lights, light => Edges {
-    inner: scale * (arm.radius_mm(light) - layout.light_mm / 2.0),
-    outer: scale * (arm.radius_mm(light) + layout.light_mm / 2.0),
-  }))
-}
-
 // A chord across `a` radians cuts off under a²/6 of its sector, and the sector is at most
 // `radius / light_mm` times as large as a light's part of it.
 fn chords_per_column(layout: Layout) -> Int {
@@ -81,14 +68,13 @@ fn direction(turns: F64) -> Direction {
   Direction { right: (tau * turns).sin(), down: -(tau * turns).cos() }
 }
 
-// `directions` are those of the chords' ends, in clockwise order.
-fn patch_color(picture: Picture, directions: [Direction], edges: Edges) -> [F64; 3] {
+// `directions` are those of the chords' ends, in clockwise order. `scale` is in pixels to a
+// millimeter.
+fn patch_color(picture: Picture, directions: [Direction], light: Light, scale: F64) -> [F64; 3] {
+  (inner, outer) = (scale * light.inner_mm, scale * light.outer_mm)
   var average = Average()
-  add_band(edit average, picture, directions, max(edges.inner, 0.0), edges.outer)
-  if edges.inner < 0.0 {
-    add_band(edit average, picture, directions, 0.0, edges.inner)
-  }
-
+  add_band(edit average, picture, directions, max(inner, 0.0), outer)
+  if inner < 0.0 { add_band(edit average, picture, directions, 0.0, inner) }
   average.amounts()
 }
 

@@ -183,7 +183,7 @@ test "the average is within a thousandth, even if all the light is where the cho
   (span, chords) = (1.0 / F64(layout.columns), chords_per_column(layout))
   directions = List.filled_by(chords + 1, end => direction(span * F64(end) / F64(chords)))
 
-  found = patch_color(picture, directions, light_edges(layout, picture)[0])
+  found = patch_color(picture, directions, layout.lights()[0], pixels_per_mm(layout, picture))
   wanted = plain_average(picture, (500.0 - light_mm, 500.0), (0.0, span), rays: 4000)
   expect (found[0] - wanted[0]).abs() < 0.001
 }

@@ -3,7 +3,7 @@
 // wobbles is blurred, and one that was dark for some of the time is dim.
 import math { tau }
 import ./eye { Arc }
-import ./layout { Layout }
+import ./layout { Layout, Light }
 import ./picture { Color }
 import ./timer { ticks_per_second }
 
@@ -18,9 +18,6 @@ const passes_per_tick = 1000.0 / F64(ticks_per_second)
 // Less than this is left by rounding, where the light has never been. The shortest look counts for
 // a thousand times as much.
 const least_passes = 1e-6
-
-// `turns` is its arm's angle.
-pub data Light { radius_mm: F64, turns: F64, first_channel: Size }
 
 // Colors that are to be averaged, each times its weight.
 pub data Mix { color: [F64; 3] = [0.0; 3], weight: F64 = 0.0 }

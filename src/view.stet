@@ -2,10 +2,9 @@
 // overlap are averaged there.
 import ./canvas { Canvas }
 import ./eye { Arc }
-import ./layout { Layout }
-import ./packing { channels_per_light }
+import ./layout { Layout, Light }
 import ./png { Image }
-import ./trail { Light, Mix, add_trail, sectors_per_ring }
+import ./trail { Mix, add_trail, sectors_per_ring }
 
 pub type Pixels = Int where 16 <= it <= 4096
 
@@ -40,15 +39,10 @@ fn to_srgb(light: F32) -> u8 {
 data Edge { radius_mm: F64, begins: Bool, light: Light }
 
 fn ring_edges(layout: Layout) -> List<Edge> {
-  var edges = List<Edge>(), first_channel = 0
-  for arm in layout.arms {
-    for number in 0..arm.lights {
-      light = Light { radius_mm: arm.radius_mm(number), turns: arm.turns(), first_channel }
-      inner = max(0.0, light.radius_mm - layout.light_mm / 2.0)
-      edges.push(Edge { radius_mm: inner, begins: true, light })
-      edges.push(Edge { radius_mm: light.radius_mm + layout.light_mm / 2.0, begins: false, light })
-      first_channel += channels_per_light
-    }
+  var edges = List<Edge>()
+  for light in layout.lights() {
+    edges.push(Edge { radius_mm: max(0.0, light.inner_mm), begins: true, light })
+    edges.push(Edge { radius_mm: light.outer_mm, begins: false, light })
   }
 
   edges.sorted_by(edge => (edge.radius_mm, edge.begins))
