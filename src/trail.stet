@@ -19,28 +19,39 @@ const passes_per_tick = 1000.0 / F64(ticks_per_second)
 // a thousand times as much.
 const least_passes = 1e-6
 
-// Colors that are to be averaged, each times its weight.
-pub data Mix { color: [F64; 3] = [0.0; 3], weight: F64 = 0.0 }
+// One light's passes over a place: how many there were, and the sum of the colors that it showed.
+data Passes { color: [F64; 3] = [0.0; 3], count: F64 = 0.0 }
 
-inline fn Mix.add(edit self, other: Mix, times: F64) {
+inline fn Passes.add(edit self, other: Passes, times: F64) {
   for channel in 0..3 { @color[channel] += times * other.color[channel] }
-  @weight += times * other.weight
+  @count += times * other.count
 }
 
-// It's black if nothing was mixed in.
+// The lights that have been over a place: how many there are, and the sum of their average colors.
+// `lights` is rounded just as the colors are, so it's only close to a whole number.
+pub data Mix { color: [F64; 3] = [0.0; 3], lights: F64 = 0.0 }
+
+// A `change` of 1 adds the light that made these passes, and -1 takes it out again.
+inline fn Mix.add(edit self, passes: Passes, change: F64) {
+  per_pass = change / passes.count
+  for channel in 0..3 { @color[channel] += per_pass * passes.color[channel] }
+  @lights += per_pass * passes.count
+}
+
+// It's black if it has no lights.
 pub fn Mix.average(self) -> Color {
-  scale = if @weight < least_passes { 0.0 } else { 1.0 / @weight }
+  scale = if @lights < 0.5 { 0.0 } else { 1.0 / @lights }
   [F32(scale * @color[0]), F32(scale * @color[1]), F32(scale * @color[2])]
 }
 
-// Mixes the light's average color into each sector that it has been over, with this weight. A
-// negative one takes it out again.
-pub fn add_trail(edit ring: [Mix], layout: Layout, light: Light, arcs: [Arc], weight: F64) {
+// With a `change` of 1, mixes the light's average color into each sector that it has been over. -1
+// takes it out again.
+pub fn add_trail(edit ring: [Mix], layout: Layout, light: Light, arcs: [Arc], change: F64) {
   format = layout.format()
   per_level = 1.0 / F64(format.full_level())
   reach = reach_of(layout.light_mm / (tau * light.radius_mm), ring.size)
   passes = sum_along(arcs, light.turns, ring.size, 2 * reach + 1, arc => {
-    var shown = Mix { weight: 1.0 }
+    var shown = Passes { count: 1.0 }
     if arc.column is some(column) {
       for channel, edit amount in shown.color {
         amount = per_level * F64(format.level(column, light.first_channel + channel))
@@ -51,7 +62,7 @@ pub fn add_trail(edit ring: [Mix], layout: Layout, light: Light, arcs: [Arc], we
   })
 
   blur(passes, reach, (sector, seen) => {
-    if seen.weight >= least_passes { ring[sector].add(seen, weight / seen.weight) }
+    if seen.count >= least_passes { ring[sector].add(seen, change) }
   })
 }
 
@@ -68,9 +79,9 @@ fn sum_along(
   turns: F64,
   sectors: Size,
   width: Size,
-  value_of: fn(Arc) -> Mix,
-) -> List<Mix> {
-  var steps = List.filled(sectors + 2, Mix {})
+  value_of: fn(Arc) -> Passes,
+) -> List<Passes> {
+  var steps = List.filled(sectors + 2, Passes {})
   for arc in arcs {
     angle = arc.from + turns
     var from = (angle - angle.floor()) * F64(sectors), length = (arc.to - arc.from) * F64(sectors)
@@ -94,7 +105,7 @@ fn sum_along(
   steps
 }
 
-inline fn add_step(edit steps: [Mix], position: F64, value: Mix, height: F64) {
+inline fn add_step(edit steps: [Passes], position: F64, value: Passes, height: F64) {
   sector = position.to_int() else panic("angles are finite")
   past = position - F64(sector)
   steps[sector].add(value, height * (1.0 - past))
@@ -102,11 +113,11 @@ inline fn add_step(edit steps: [Mix], position: F64, value: Mix, height: F64) {
 }
 
 // Gives `take_sector` the mean of the sectors within `reach` of each, as a light's own width does.
-inline fn blur(ring: [Mix], reach: Size, take_sector: fn(Size, Mix)) {
+inline fn blur(ring: [Passes], reach: Size, take_sector: fn(Size, Passes)) {
   share = 1.0 / F64(2 * reach + 1)
-  var mean = Mix {}
-  for mix in ring[ring.size - reach..] { mean.add(mix, share) }
-  for mix in ring[..reach] { mean.add(mix, share) }
+  var mean = Passes {}
+  for passes in ring[ring.size - reach..] { mean.add(passes, share) }
+  for passes in ring[..reach] { mean.add(passes, share) }
   for sector in 0..ring.size {
     (ahead, behind) = (sector + reach, sector - reach)
     mean.add(ring[if ahead < ring.size { ahead } else { ahead - ring.size }], share)
