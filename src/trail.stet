@@ -19,6 +19,10 @@ const passes_per_tick = 1000.0 / F64(ticks_per_second)
 // a thousand times as much.
 const least_passes = 1e-6
 
+// A light that moves less than this share of a sector in an arc stands still. It's spread over its
+// whole sector, since its passes can't be divided by next to no length.
+const shortest_track = 0.01
+
 // One light's passes over a place: how many there were, and the sum of the colors that it showed.
 data Passes { color: [F64; 3] = [0.0; 3], count: F64 = 0.0 }
 
@@ -72,8 +76,10 @@ fn reach_of(turns: F64, sectors: Size) -> Size {
 }
 
 // For each sector, adds up the arcs' values, each times the passes that the light's middle makes
-// through it. The light is `width` sectors wide. An arc is under a turn long. It's entered as a
-// step up and a step down, so its length costs nothing.
+// through it. The light is `width` sectors wide, and its arm is at the angle `turns`.
+//
+// An arc is entered as a step up where it starts and a step down where it ends, so its length costs
+// nothing. Each sector's sum is then the total of the steps up to it.
 fn sum_along(
   arcs: [Arc],
   turns: F64,
@@ -81,23 +87,9 @@ fn sum_along(
   width: Size,
   value_of: fn(Arc) -> Passes,
 ) -> List<Passes> {
-  var steps = List.filled(sectors + 2, Passes {})
+  var steps = List.filled(sectors + 2, Passes {})  // A step at the very end spills into two more.
   for arc in arcs {
-    angle = arc.from + turns
-    var from = (angle - angle.floor()) * F64(sectors), length = (arc.to - arc.from) * F64(sectors)
-    passes = max(length, F64(arc.ticks) * passes_per_tick * F64(width))
-
-    // An arc with next to no length is spread over its sector, or its step would be far too high.
-    if length < 0.01 { (from, length) = (from.floor(), 1.0) }
-    (value, height) = (value_of(arc), passes / length)
-    var to = from + length
-    if to > F64(sectors) {
-      steps[0].add(value, height)
-      to -= F64(sectors)
-    }
-
-    add_step(edit steps, from, value, height)
-    add_step(edit steps, to, value, -height)
+    add_track(edit steps, sectors, track_of(arc, turns, sectors, width), value_of(arc))
   }
 
   steps.truncate(sectors)
@@ -105,6 +97,33 @@ fn sum_along(
   steps
 }
 
+// Where a light's middle goes during an arc, in sectors from the top, and the passes that it makes
+// through all of those sectors together.
+data Track { from: F64, length: F64, passes: F64 }
+
+inline fn track_of(arc: Arc, turns: F64, sectors: Size, width: Size) -> Track {
+  angle = arc.from + turns
+  from = (angle - angle.floor()) * F64(sectors)
+  length = (arc.to - arc.from) * F64(sectors)
+  passes = max(length, F64(arc.ticks) * passes_per_tick * F64(width))
+  if length < shortest_track { return Track { from: from.floor(), length: 1.0, passes } }
+  Track { from, length, passes }
+}
+
+// A track is under a turn long. If it crosses the top, it goes on from the first sector.
+inline fn add_track(edit steps: [Passes], sectors: Size, track: Track, value: Passes) {
+  height = track.passes / track.length
+  var to = track.from + track.length
+  if to > F64(sectors) {
+    steps[0].add(value, height)
+    to -= F64(sectors)
+  }
+
+  add_step(edit steps, track.from, value, height)
+  add_step(edit steps, to, value, -height)
+}
+
+// A step that's partway into a sector gives that sector just its share.
 inline fn add_step(edit steps: [Passes], position: F64, value: Passes, height: F64) {
   sector = position.to_int() else panic("angles are finite")
   past = position - F64(sector)
