@@ -1,6 +1,8 @@
 // Reads a picture in Netpbm's PPM or PGM format, as text (P2, P3) or binary (P5, P6).
 must only panic explicitly
 
+import ./srgb
+
 // Red, green and blue, as amounts of light from 0 to 1.
 pub type Color = [F32; 3]
 
@@ -43,7 +45,7 @@ pub fn decode(file: [u8]) -> Picture fails Problem {
   // Every pixel takes a byte at least, so a short file can't ask for much memory.
   if width * height > reader.rest.size { fail :cut_short }
 
-  light = List.filled_by(full_scale + 1, value => to_light(F64(value) / F64(full_scale)))
+  light = List.filled_by(full_scale + 1, value => srgb.to_light(F64(value) / F64(full_scale)))
   var pixels = List.filled(width * height, [F32(0); 3])
   for edit pixel in pixels {
     for channel in 0..(if kind.is_gray { 1 } else { 3 }) {
@@ -66,11 +68,6 @@ pub fn decode(file: [u8]) -> Picture fails Problem {
 
   if not extra.is_empty() { fail :too_long }
   Picture { width, height, pixels }
-}
-
-// Converts an sRGB value from 0 to 1 to the amount of light that it stands for.
-fn to_light(value: F64) -> F32 {
-  F32(if value <= 0.04045 { value / 12.92 } else { ((value + 0.055) / 1.055).pow(2.4) })
 }
 
 const blank = ascii_set(" \t\r\n")

@@ -4,6 +4,7 @@ import ./canvas { Canvas }
 import ./eye { Arc }
 import ./layout { Layout, Light }
 import ./png { Image }
+import ./srgb
 import ./trail { Mix, add_trail, sectors_per_ring }
 
 pub type Pixels = Int where 16 <= it <= 4096
@@ -25,14 +26,11 @@ pub fn draw(edit sheet: Image, number: Size, size: Pixels, layout: Layout, arcs:
   for y in 0..size {
     for x in 0..size {
       at = 3 * ((top + y) * sheet.width + left + x)
-      for channel, amount in canvas.color_at(x, y) { sheet.rgb[at + channel] = to_srgb(amount) }
+      for channel, amount in canvas.color_at(x, y) {
+        sheet.rgb[at + channel] = srgb.from_light(amount)
+      }
     }
   }
-}
-
-fn to_srgb(light: F32) -> u8 {
-  value = if light <= 0.0031308 { 12.92 * light } else { 1.055 * light.pow(1.0 / 2.4) - 0.055 }
-  u8((255.0 * value + 0.5).to_int_clamped(0, 255))
 }
 
 // Where a light's ring begins or ends, on the way out from the hub.

@@ -152,6 +152,7 @@ fn kit_of(lamps: Lamps, width: LampWidth) -> Layout {
 
 fn column_of(lamps: Lamps) -> List<u8> { lamps.flat_map(lamp => copy lamp.levels[..]).reversed() }
 
+// The tests have their own copy of this, so that a slip in srgb.stet can't hide itself.
 fn to_light(level: u8) -> F64 {
   value = F64(level) / 255.0
   if value <= 0.04045 { value / 12.92 } else { ((value + 0.055) / 1.055).pow(2.4) }
