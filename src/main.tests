@@ -189,19 +189,21 @@ test "a motor that's never steady gives a black view and no wobble" with scenari
 
     // The profile's false pulse makes one more pulse than there are turns.
     expect result.stdout.ends_with(
-      "since the speed was never steady within 600 to 6000 rpm\n"
-        + "warning  more pulses were believed than there were turns, so the sensor may be to blame\n"
+      "since the speed was never steady within 600 to 6000 rpm\n{too_many_warning}"
     )
     expect read_file_bytes("out") == png.encode(view.new_sheet(1, 16))
   })
 }
 
-// Spins one light with ten columns to a turn. `controller` and `sensor` are the members of those
-// JSON objects. The motor starts at 1500 rpm, goes through each `(at_ms, rpm)` of `speeds`, and
-// ends at `end_rpm`.
+// Spins one light with ten columns to a turn. `arguments` are the pictures and any options, and
+// `controller` and `sensor` are the members of those JSON objects.
+//
+// The motor starts at 1500 rpm, goes through each `(at_ms, rpm)` of `speeds`, and ends at
+// `end_rpm`. At 1500 rpm, pulses come every 40 ms from 20 ms on, and the first picture is at
+// 0.220s.
 fn spin_ten(
   end_ms: Int,
-  pictures: Str = "red",
+  arguments: Str = "red",
   serial_hz: Int = 1_000_000,
   controller: Str = "",
   sensor: Str = "",
@@ -220,21 +222,20 @@ fn spin_ten(
     ((at_ms, rpm)) => "\{\"at_ms\": {at_ms}, \"rpm\": {rpm}}"
   )
   write_file("profile", "\{\"speed\": [{points.join(", ")}], \"sensor\": \{{sensor}}}")
-  run_command("spin ten profile {pictures}")
+  run_command("spin ten profile {arguments}")
 }
 
+// Returns a successful run's report, from the line that has this heading or time.
 fn report_from(heading: Str, result: CommandResult) -> Text {
   expect result.exit_code == 0 and result.stderr == ""
-  result.stdout[(result.stdout.find_bytes("{heading}  ") else panic("the line is missing"))..]
-}
-
-fn report_ending(serial_hz: Int, end_ms: Int, pictures: Str = "red") -> Text {
-  report_from("columns", spin_ten(end_ms, pictures, serial_hz))
+  lines = result.stdout.split('\n').list()
+  first = lines.find_where(line => line.trim_start().starts_with("{heading}  "))
+  lines[(first else panic("the line is missing"))..].join("\n")
 }
 
 test "a link that's too slow to light any column gives no wobble" with scenarios {
   with_wand(() => {
-    expect report_ending(serial_hz: 1, end_ms: 410) == """
+    expect report_from("columns", spin_ten(410, serial_hz: 1)) == """
       columns  0 on time, 0 late, 48 missed
       wobble   not measured, since the link was too slow to light any column
 
@@ -254,7 +255,7 @@ const link_warning: Str =
 
 test "a link that lights just one column has a warning under its wobble" with scenarios {
   with_wand(() => {
-    expect report_ending(serial_hz: 2400, end_ms: 410)
+    expect report_from("columns", spin_ten(410, serial_hz: 2400))
       == "columns  1 on time, 0 late, 47 missed\n{steady_figures}{link_warning}"
   })
 }
@@ -262,10 +263,10 @@ test "a link that lights just one column has a warning under its wobble" with sc
 test "exactly a tenth of the columns may be late, with no warning" with scenarios {
   with_wand(() => {
     // Each turn's picture is asked for at its pulse, so its first column is late.
-    pictures = "red red red --hold 20ms"
-    expect report_ending(serial_hz: 1_000_000, end_ms: 418, pictures)
+    arguments = "red red red --hold 20ms"
+    expect report_from("columns", spin_ten(418, arguments))
       == "columns  45 on time, 5 late, 0 missed\n{steady_figures}"
-    expect report_ending(serial_hz: 1_000_000, end_ms: 414, pictures)
+    expect report_from("columns", spin_ten(414, arguments))
       == "columns  44 on time, 5 late, 0 missed\n{steady_figures}{link_warning}"
   })
 }
@@ -284,8 +285,7 @@ test "a bouncing sensor that keeps the lights off gets the blame" with scenarios
         run      0.410s, 10 turns, 20 pulses
                  0.000s  dark: waiting for a steady speed
         wobble   not measured, since the speed was never steady within 600 to 6000 rpm
-        warning  more pulses were believed than there were turns, so the sensor may be to blame
-
+        {too_many_warning}
         """
   })
 }
@@ -546,9 +546,6 @@ test "spin refuses times that make no sense, and won't overwrite the profile" wi
   })
 }
 
-// Returns the report from the first picture on, which is at 220 ms. Later pulses are 40 ms apart.
-fn report_once_lit(result: CommandResult) -> Text { report_from("         0.220s", result) }
-
 test "a press chooses a picture while the lights are dark, and adds no line" with scenarios {
   with_wand(() => {
     expect report_from("packed", spin_ten(410, "red red red --press 100ms")) == """
@@ -565,7 +562,8 @@ test "a press chooses a picture while the lights are dark, and adds no line" wit
 
 test "a pressed picture gets a whole hold, and later holds follow on" with scenarios {
   with_wand(() => {
-    expect report_once_lit(spin_ten(810, "red red red --hold 300ms --press 150ms")) == """
+    result = spin_ten(810, "red red red --hold 300ms --press 150ms")
+    expect report_from("0.220s", result) == """
                0.220s  picture 2
                0.460s  picture 3
                0.780s  picture 1
@@ -581,7 +579,8 @@ test "a pressed picture gets a whole hold, and later holds follow on" with scena
 test "every press counts, in any order, even two at the same time" with scenarios {
   with_wand(() => {
     presses = "--press 150ms --press 0s --press 50ms --press 50ms --press 90ms"
-    expect report_once_lit(spin_ten(490, "red red red --hold 300ms {presses}")) == """
+    result = spin_ten(490, "red red red --hold 300ms {presses}")
+    expect report_from("0.220s", result) == """
                0.220s  picture 3
                0.460s  picture 1
       columns  68 on time, 0 late, 0 missed
@@ -592,7 +591,8 @@ test "every press counts, in any order, even two at the same time" with scenario
 
 test "a press just as a hold runs out moves the pictures on by one" with scenarios {
   with_wand(() => {
-    expect report_once_lit(spin_ten(490, "red red red --hold 200ms --press 200ms")) == """
+    result = spin_ten(490, "red red red --hold 200ms --press 200ms")
+    expect report_from("0.220s", result) == """
                0.220s  picture 2
                0.420s  picture 3
       columns  68 on time, 0 late, 0 missed
@@ -603,7 +603,8 @@ test "a press just as a hold runs out moves the pictures on by one" with scenari
 
 test "a press follows the picture that a hold asked for, though it wasn't seen" with scenarios {
   with_wand(() => {
-    expect report_once_lit(spin_ten(490, "red red red --hold 130ms --press 150ms")) == """
+    result = spin_ten(490, "red red red --hold 130ms --press 150ms")
+    expect report_from("0.220s", result) == """
                0.220s  picture 3
                0.300s  picture 1
                0.420s  picture 2
@@ -616,7 +617,8 @@ test "a press follows the picture that a hold asked for, though it wasn't seen" 
 test "a press in mid-turn is seen from the next turn, but its hold starts at once" with scenarios {
   with_wand(() => {
     // If the hold started at 260 ms, it would run out too late for the turn at 460 ms.
-    expect report_once_lit(spin_ten(490, "red red red --hold 230ms --press 225ms")) == """
+    result = spin_ten(490, "red red red --hold 230ms --press 225ms")
+    expect report_from("0.220s", result) == """
                0.220s  picture 1
                0.260s  picture 2
                0.460s  picture 3
@@ -628,7 +630,8 @@ test "a press in mid-turn is seen from the next turn, but its hold starts at onc
 
 test "two presses in one turn skip a picture, even if one is at its last moment" with scenarios {
   with_wand(() => {
-    expect report_once_lit(spin_ten(410, "red red red --press 270ms --press 300ms")) == """
+    result = spin_ten(410, "red red red --press 270ms --press 300ms")
+    expect report_from("0.220s", result) == """
                0.220s  picture 1
                0.300s  picture 3
       columns  47 on time, 1 late, 0 missed
@@ -640,7 +643,8 @@ test "two presses in one turn skip a picture, even if one is at its last moment"
 test "a press after the last turn has started is never seen" with scenarios {
   with_wand(() => {
     presses = "--press 265ms --press 280ms --press 390ms"
-    expect report_once_lit(spin_ten(410, "red red red {presses}")) == """
+    result = spin_ten(410, "red red red {presses}")
+    expect report_from("0.220s", result) == """
                0.220s  picture 1
                0.300s  picture 3
       columns  48 on time, 0 late, 0 missed
@@ -651,9 +655,9 @@ test "a press after the last turn has started is never seen" with scenarios {
 
 test "a press while a pulse is overdue chooses the picture that's relit" with scenarios {
   with_wand(() => {
-    pictures = "red red red --press 360ms"
-    result = spin_ten(490, pictures, controller: `"relight": true`, sensor: losing([340]))
-    expect report_once_lit(result) == """
+    arguments = "red red red --press 360ms"
+    result = spin_ten(490, arguments, controller: `"relight": true`, sensor: losing([340]))
+    expect report_from("0.220s", result) == """
                0.220s  picture 1
                0.341s  dark: a pulse is overdue
                0.380s  picture 2
@@ -666,7 +670,8 @@ test "a press while a pulse is overdue chooses the picture that's relit" with sc
 
 test "with one picture, a press changes nothing in the report" with scenarios {
   with_wand(() => {
-    expect report_once_lit(spin_ten(410, "red --press 310ms --press 410ms"))
+    result = spin_ten(410, "red --press 310ms --press 410ms")
+    expect report_from("0.220s", result)
       == "         0.220s  picture 1\ncolumns  48 on time, 0 late, 0 missed\n{steady_figures}"
 
     // This link would get a column lit, if the press started its first shift early.
