@@ -18,6 +18,24 @@ const motor_json: Str = """
 // The top row is red and green, and the bottom row is blue and white.
 const quarters: Str = "P3 2 2 1  1 0 0  0 1 0  0 0 1  1 1 1"
 
+const demo_layout: [u8] = embed "../demo/layout.json"
+
+const steady_figures: Str = """
+  wobble   0.000 degrees (0.00 mm at the rim) rms
+           0.001 degrees (0.00 mm at the rim) peak to peak
+  offset   0.001 degrees (0.00 mm at the rim) clockwise
+
+  """
+
+const link_warning: Str =
+  "warning  more than a tenth of the columns were late or missed, which the wobble doesn't show\n"
+
+const too_many_warning: Str =
+  "warning  more pulses were believed than there were turns, so the sensor may be to blame\n"
+
+const too_few_warning: Str =
+  "warning  fewer pulses were believed than there were turns, so the sensor may be to blame\n"
+
 fn with_wand(scene: fn()) {
   files = [
     ("layout", layout_json),
@@ -28,9 +46,55 @@ fn with_wand(scene: fn()) {
   scenarios.run(main, autostart: false, files: files.map(x => (x.0, x.1.bytes)), scene)
 }
 
+// Spins one light with ten columns to a turn. `arguments` are the pictures and any options, and
+// `controller` and `sensor` are the members of those JSON objects.
+//
+// The motor starts at 1500 rpm, goes through each `(at_ms, rpm)` of `speeds`, and ends at
+// `end_rpm`. At 1500 rpm, pulses come every 40 ms from 20 ms on, and the first picture is at
+// 0.220s.
+fn spin_ten(
+  end_ms: Int,
+  arguments: Str = "red",
+  serial_hz: Int = 1_000_000,
+  controller: Str = "",
+  sensor: Str = "",
+  speeds: [(Int, Int)] = [],
+  end_rpm: Int = 1500,
+) -> CommandResult {
+  write_file(
+    "ten",
+    """
+      \{"columns": 10, "bits": 8, "serial_hz": {serial_hz}, "light_mm": 2,
+       "arms": [\{"lights": 1, "first_mm": 99, "last_mm": 99}], "controller": \{{controller}}}
+      """,
+  )
+
+  points = ([(0, 1500)] + speeds + [(end_ms, end_rpm)]).map(
+    ((at_ms, rpm)) => "\{\"at_ms\": {at_ms}, \"rpm\": {rpm}}"
+  )
+  write_file("profile", "\{\"speed\": [{points.join(", ")}], \"sensor\": \{{sensor}}}")
+  run_command("spin ten profile {arguments}")
+}
+
+// Returns a sensor's `dropouts`, which hide the indexes at these times.
+fn losing(index_ms: [Int]) -> Text {
+  dropouts = index_ms.map(at => "\{\"from_ms\": {at - 10}, \"to_ms\": {at + 10}}")
+  "\"dropouts\": [{dropouts.join(", ")}]"
+}
+
+// Returns a successful run's report, from the line that has this heading or time.
+fn report_from(heading: Str, result: CommandResult) -> Text {
+  expect result.exit_code == 0 and result.stderr == ""
+  lines = result.stdout.split('\n').list()
+  first = lines.find_where(line => line.trim_start().starts_with("{heading}  "))
+  lines[(first else panic("the line is missing"))..].join("\n")
+}
+
 fn refusal(message: Str) -> CommandResult {
   CommandResult { exit_code: 2, stderr: "wand: {message}\n" }
 }
+
+// Packing
 
 test "pack writes each picture's columns in order" with scenarios {
   with_wand(() => {
@@ -60,6 +124,8 @@ test "pack puts both arms in each column, with the first in the lowest bits" wit
   })
 }
 
+// Bad input, and files that fail
+
 test "bad input is named, and nothing is written" with scenarios {
   with_wand(() => {
     write_file("deep", layout_json.replace(`"bits": 4`, `"bits": 9`))
@@ -86,6 +152,28 @@ test "a picture that would take too long to average is refused" with scenarios {
       "wide: it would take too long to average, so scale it down, or use fewer or narrower lights"
     )
     expect read_file("out") is none
+  })
+}
+
+test "a debounce time of over half a turn is refused by name" with scenarios {
+  with_wand(() => {
+    expect spin_ten(410, controller: `"debounce_us": 5001`)
+      == refusal(`ten: "controller": debounce_us is more than half a turn at max_rpm`)
+  })
+}
+
+test "spin refuses times that make no sense, and won't overwrite the profile" with scenarios {
+  with_wand(() => {
+    spin = "spin layout motor red"
+    expect run_command("{spin} -o out --at 491ms")
+      == refusal("--at must be within the run, which ends at 0.490s")
+    expect run_command("{spin} -o motor") == refusal("--out would replace the input motor")
+    for options in ["--at 1ms", "-o out --at=-1s", "--hold 0s", "--persistence 2s", "--size 15"] {
+      expect run_command("{spin} {options}").exit_code == 2
+    }
+
+    expect read_file("out") is none
+    expect run_command("{spin} -o out --size 17 --at 0s --at 490ms").exit_code == 0
   })
 }
 
@@ -117,6 +205,8 @@ test "whichever file is denied, it's named, with the exit code for its part" wit
 test "whatever fails, the columns are written whole or not at all" with scenarios {
   with_wand(() => check_all_or_nothing("pack layout quarters -o out"))
 }
+
+// The story of a run, and its wobble
 
 test "spin tells the story of the run, and how much the picture wobbled" with scenarios {
   with_wand(() => {
@@ -195,43 +285,7 @@ test "a motor that's never steady gives a black view and no wobble" with scenari
   })
 }
 
-// Spins one light with ten columns to a turn. `arguments` are the pictures and any options, and
-// `controller` and `sensor` are the members of those JSON objects.
-//
-// The motor starts at 1500 rpm, goes through each `(at_ms, rpm)` of `speeds`, and ends at
-// `end_rpm`. At 1500 rpm, pulses come every 40 ms from 20 ms on, and the first picture is at
-// 0.220s.
-fn spin_ten(
-  end_ms: Int,
-  arguments: Str = "red",
-  serial_hz: Int = 1_000_000,
-  controller: Str = "",
-  sensor: Str = "",
-  speeds: [(Int, Int)] = [],
-  end_rpm: Int = 1500,
-) -> CommandResult {
-  write_file(
-    "ten",
-    """
-      \{"columns": 10, "bits": 8, "serial_hz": {serial_hz}, "light_mm": 2,
-       "arms": [\{"lights": 1, "first_mm": 99, "last_mm": 99}], "controller": \{{controller}}}
-      """,
-  )
-
-  points = ([(0, 1500)] + speeds + [(end_ms, end_rpm)]).map(
-    ((at_ms, rpm)) => "\{\"at_ms\": {at_ms}, \"rpm\": {rpm}}"
-  )
-  write_file("profile", "\{\"speed\": [{points.join(", ")}], \"sensor\": \{{sensor}}}")
-  run_command("spin ten profile {arguments}")
-}
-
-// Returns a successful run's report, from the line that has this heading or time.
-fn report_from(heading: Str, result: CommandResult) -> Text {
-  expect result.exit_code == 0 and result.stderr == ""
-  lines = result.stdout.split('\n').list()
-  first = lines.find_where(line => line.trim_start().starts_with("{heading}  "))
-  lines[(first else panic("the line is missing"))..].join("\n")
-}
+// A slow link
 
 test "a link that's too slow to light any column gives no wobble" with scenarios {
   with_wand(() => {
@@ -242,16 +296,6 @@ test "a link that's too slow to light any column gives no wobble" with scenarios
       """
   })
 }
-
-const steady_figures: Str = """
-  wobble   0.000 degrees (0.00 mm at the rim) rms
-           0.001 degrees (0.00 mm at the rim) peak to peak
-  offset   0.001 degrees (0.00 mm at the rim) clockwise
-
-  """
-
-const link_warning: Str =
-  "warning  more than a tenth of the columns were late or missed, which the wobble doesn't show\n"
 
 test "a link that lights just one column has a warning under its wobble" with scenarios {
   with_wand(() => {
@@ -271,24 +315,7 @@ test "exactly a tenth of the columns may be late, with no warning" with scenario
   })
 }
 
-const too_many_warning: Str =
-  "warning  more pulses were believed than there were turns, so the sensor may be to blame\n"
-
-const too_few_warning: Str =
-  "warning  fewer pulses were believed than there were turns, so the sensor may be to blame\n"
-
-test "a bouncing sensor that keeps the lights off gets the blame" with scenarios {
-  with_wand(() => {
-    controller = each("", `"debounce_us": 500`)
-    expect report_from("run", spin_ten(410, controller: controller, sensor: `"bounces_us": [500]`))
-      == """
-        run      0.410s, 10 turns, 20 pulses
-                 0.000s  dark: waiting for a steady speed
-        wobble   not measured, since the speed was never steady within 600 to 6000 rpm
-        {too_many_warning}
-        """
-  })
-}
+// Bounces, strays and relights
 
 test "a bouncing sensor is painted once it's debounced" with scenarios {
   with_wand(() => {
@@ -302,13 +329,6 @@ test "a bouncing sensor is painted once it's debounced" with scenarios {
       columns  48 on time, 0 late, 0 missed
       {steady_figures}
       """
-  })
-}
-
-test "a debounce time of over half a turn is refused by name" with scenarios {
-  with_wand(() => {
-    expect spin_ten(410, controller: `"debounce_us": 5001`)
-      == refusal(`ten: "controller": debounce_us is more than half a turn at max_rpm`)
   })
 }
 
@@ -347,12 +367,6 @@ test "one stray too many puts the lights out, though each was in its own turn" w
       {steady_figures}
       """
   })
-}
-
-// Returns a sensor's `dropouts`, which hide the indexes at these times.
-fn losing(index_ms: [Int]) -> Text {
-  dropouts = index_ms.map(at => "\{\"from_ms\": {at - 10}, \"to_ms\": {at + 10}}")
-  "\"dropouts\": [{dropouts.join(", ")}]"
 }
 
 test "one lost pulse is relit with the picture now asked for, but not two in a row" with scenarios {
@@ -471,7 +485,20 @@ test "a sensor's faults after the run's end are accepted, and do nothing" with s
   })
 }
 
-const demo_layout: [u8] = embed "../demo/layout.json"
+// Blaming the sensor
+
+test "a bouncing sensor that keeps the lights off gets the blame" with scenarios {
+  with_wand(() => {
+    controller = each("", `"debounce_us": 500`)
+    expect report_from("run", spin_ten(410, controller: controller, sensor: `"bounces_us": [500]`))
+      == """
+        run      0.410s, 10 turns, 20 pulses
+                 0.000s  dark: waiting for a steady speed
+        wobble   not measured, since the speed was never steady within 600 to 6000 rpm
+        {too_many_warning}
+        """
+  })
+}
 
 test "false pulses that put the picture out for good get the blame" with scenarios {
   with_wand(() => {
@@ -531,20 +558,7 @@ test "a sensor isn't blamed for losing just a tenth of its pulses, or just one" 
   })
 }
 
-test "spin refuses times that make no sense, and won't overwrite the profile" with scenarios {
-  with_wand(() => {
-    spin = "spin layout motor red"
-    expect run_command("{spin} -o out --at 491ms")
-      == refusal("--at must be within the run, which ends at 0.490s")
-    expect run_command("{spin} -o motor") == refusal("--out would replace the input motor")
-    for options in ["--at 1ms", "-o out --at=-1s", "--hold 0s", "--persistence 2s", "--size 15"] {
-      expect run_command("{spin} {options}").exit_code == 2
-    }
-
-    expect read_file("out") is none
-    expect run_command("{spin} -o out --size 17 --at 0s --at 490ms").exit_code == 0
-  })
-}
+// The button
 
 test "a press chooses a picture while the lights are dark, and adds no line" with scenarios {
   with_wand(() => {
