@@ -1,34 +1,18 @@
 #!/usr/bin/env python3
 """Reads back the views of gray pictures, on kits and motors that are hard to draw."""
-import json
 import math
-import os
-import pathlib
-import subprocess
 
-from png_file import read_png
+from spin import DEMO_KIT, last_reported, spin
 
-DEMO = pathlib.Path(__file__).resolve().parent.parent / "demo"
-DEMO_KIT = json.loads((DEMO / "layout.json").read_text())
 EVEN = {"speed": [{"at_ms": 0, "rpm": 1500}, {"at_ms": 1000, "rpm": 1500}]}
 WHITE = b"P2 1 1 1 1\n"
 
 
 def view(layout, motor, picture, *options):
     """Returns the view's rows, with one level for each pixel."""
-    pathlib.Path("layout.json").write_text(json.dumps(layout))
-    pathlib.Path("motor.json").write_text(json.dumps(motor))
-    pathlib.Path("picture.pgm").write_bytes(picture)
-    command = [os.environ["PROGRAM"], "spin", "layout.json", "motor.json", "picture.pgm"]
-    with open("report", "w") as report:
-        subprocess.run([*command, "-o", "view.png", *options], check=True, stdout=report)
-    rows = read_png("view.png")
+    rows = spin(layout, motor, [picture], *options)
     assert all(row[0::3] == row[1::3] == row[2::3] for row in rows)
     return [row[::3] for row in rows]
-
-
-def last_reported():
-    return pathlib.Path("report").read_text().splitlines()[-1]
 
 
 def upright(is_white):
