@@ -12,6 +12,11 @@ const tip = Arm { lights: 1, first_mm: 30.0, last_mm: 30.0 }
 const red: [u8] = [0, 0, 255]
 const black: [u8; 3] = [0, 0, 0]
 
+// An arc has to be under a turn long, so this has two.
+fn whole_turn(column: [u8]) -> List<Arc> {
+  [0.0, 0.5].map(from => Arc { from, to: from + 0.5, ticks: 1, column })
+}
+
 fn drawn(layout: Layout, arcs: [Arc], size: Pixels = 64) -> Image {
   var sheet = new_sheet(1, size)
   draw(edit sheet, 0, size, layout, arcs)
@@ -53,8 +58,7 @@ test "more passes are no brighter, and a dark one dims what was seen" {
 
 test "two lights on one ring are averaged" {
   red_and_green: [u8] = [0, 255, 0, 0, 0, 255]
-  arcs = [0.0, 0.5].map(from => Arc { from, to: from + 0.5, ticks: 1, column: red_and_green })
-  image = drawn(layout_of([tip, Arm { ..tip, degrees: 180.0 }]), arcs)
+  image = drawn(layout_of([tip, Arm { ..tip, degrees: 180.0 }]), whole_turn(red_and_green))
   expect corners(image).all(color => color == [188, 188, 0])
 }
 
@@ -67,8 +71,7 @@ test "two arms paint a whole ring in half a turn, at full brightness" {
 
 test "a light on the hub is a dot" {
   hub = Arm { lights: 1, first_mm: 0.0, last_mm: 0.0 }
-  arcs = [0.0, 0.5].map(from => Arc { from, to: from + 0.5, ticks: 1, column: red })
-  expect pixel(drawn(layout_of([hub]), arcs), 32, 32) == [255, 0, 0]
+  expect pixel(drawn(layout_of([hub]), whole_turn(red)), 32, 32) == [255, 0, 0]
 }
 
 type Sixtyfourths = Int where 0 <= it < 64
@@ -118,8 +121,7 @@ test "each light is a round ring, as wide as the light and centered on the hub" 
   // The lights are red, green and blue. The rim is 16 mm out, so a millimeter is two pixels.
   arm = Arm { lights: 3, first_mm: 3.0, last_mm: 15.0 }
   colors: [u8] = [255, 0, 0, 0, 255, 0, 0, 0, 255]
-  arcs = [0.0, 0.5].map(from => Arc { from, to: from + 0.5, ticks: 1, column: colors })
-  image = drawn(Layout { ..layout_of([arm]), light_mm: 2.0 }, arcs)
+  image = drawn(Layout { ..layout_of([arm]), light_mm: 2.0 }, whole_turn(colors))
   for y in 0..64 {
     for x in 0..64 {
       for channel, level in pixel(image, x, y) {
@@ -165,8 +167,7 @@ test "at any size, a view holds the light of its rings, averaged where they over
   size: SmallSize,
 ) {
   (layout, column) = (kit_of(lamps, width), column_of(lamps))
-  arcs = [0.0, 0.5].map(from => Arc { from, to: from + 0.5, ticks: 1, column: column[..] })
-  image = drawn(layout, arcs, size)
+  image = drawn(layout, whole_turn(column), size)
   square_mm = (2.0 * layout.radius_mm() / F64(size)).powi(2)
   for channel in 0..3 {
     var expected = 0.0, seen = 0.0
@@ -196,23 +197,23 @@ fn levels_of(lamps: Lamps, lit: [Bool; 5]) -> List<[u8; 3]> {
 }
 
 // The stretches are repeated for just one turn.
-fn one_turn_of(stretches: Stretches, lamps: Lamps) -> List<Sweep> {
-  var sweeps = List<Sweep>(), at = 0
+fn one_turn_of(stretches: Stretches, lamps: Lamps) -> List<PlainSpan> {
+  var spans = List<PlainSpan>(), at = 0
   while at < 1024 {
-    stretch = stretches[sweeps.size % stretches.size]
+    stretch = stretches[spans.size % stretches.size]
     end = min(at + stretch.length, 1024)
     levels = levels_of(lamps, stretch.lit)
-    sweeps.push(Sweep { from: F64(at) / 1024.0, to: F64(end) / 1024.0, ticks: 1, levels })
+    spans.push(PlainSpan { from: F64(at) / 1024.0, to: F64(end) / 1024.0, ticks: 1, levels })
     at = end
   }
 
-  sweeps
+  spans
 }
 
 // A span of the run, with each lamp's levels in place of a packed column.
-data Sweep { from: F64, to: F64, ticks: Size, levels: List<[u8; 3]> }
+data PlainSpan { from: F64, to: F64, ticks: Size, levels: List<[u8; 3]> }
 
-fn Sweep.share_between(self, low: F64, high: F64) -> F64 {
+fn PlainSpan.share_between(self, low: F64, high: F64) -> F64 {
   if @from == @to {
     return if low <= @from < high { 1.0 } else { 0.0 }
   }
@@ -221,21 +222,21 @@ fn Sweep.share_between(self, low: F64, high: F64) -> F64 {
 }
 
 // A plain version of what's seen at a point, which is in millimeters right and down from the hub.
-fn plain_point(layout: Layout, sweeps: [Sweep], x: F64, y: F64) -> [F64; 3] {
+fn plain_point(layout: Layout, spans: [PlainSpan], x: F64, y: F64) -> [F64; 3] {
   var sum = [0.0; 3], lights = 0.0
   for light, arm in layout.arms {
     if (x.hypot(y) - arm.first_mm).abs() > layout.light_mm / 2.0 { continue }
     reach = min(0.5, layout.light_mm / 2.0 / (tau * arm.first_mm))
     angle = (x.atan2(-y) / tau - arm.degrees / 360.0).floor_mod(1.0)
     var shown = [0.0; 3], passes = 0.0
-    for sweep in sweeps {
+    for span in spans {
       // A pass counts once, or once for each millisecond that it takes.
-      weight = max((sweep.to - sweep.from) / (2.0 * reach), F64(sweep.ticks) / 16_000.0)
+      weight = max((span.to - span.from) / (2.0 * reach), F64(span.ticks) / 16_000.0)
       for lap in -1..=3 {
-        over = weight * sweep.share_between(angle + F64(lap) - reach, angle + F64(lap) + reach)
+        over = weight * span.share_between(angle + F64(lap) - reach, angle + F64(lap) + reach)
         if over == 0.0 { continue }
         passes += over
-        for channel, level in sweep.levels[light] { shown[channel] += over * F64(level) / 255.0 }
+        for channel, level in span.levels[light] { shown[channel] += over * F64(level) / 255.0 }
       }
     }
 
@@ -249,13 +250,13 @@ fn plain_point(layout: Layout, sweeps: [Sweep], x: F64, y: F64) -> [F64; 3] {
 }
 
 // Takes 610 points of the pixel's square, on a lattice that has no two in a row or a column.
-fn plain_pixel(layout: Layout, sweeps: [Sweep], size: Pixels, x: Int, y: Int) -> [F64; 3] {
+fn plain_pixel(layout: Layout, spans: [PlainSpan], size: Pixels, x: Int, y: Int) -> [F64; 3] {
   pixel_mm = 2.0 * layout.radius_mm() / F64(size)
   var sum = [0.0; 3]
   for i in 0..610 {
     right = F64(x) + (F64(i) + 0.5) / 610.0 - F64(size) / 2.0
     down = F64(y) + (F64(377 * i % 610) + 0.5) / 610.0 - F64(size) / 2.0
-    for channel, amount in plain_point(layout, sweeps, right * pixel_mm, down * pixel_mm) {
+    for channel, amount in plain_point(layout, spans, right * pixel_mm, down * pixel_mm) {
       sum[channel] += amount / 610.0
     }
   }
@@ -263,13 +264,13 @@ fn plain_pixel(layout: Layout, sweeps: [Sweep], size: Pixels, x: Int, y: Int) ->
   sum
 }
 
-fn view_of(layout: Layout, sweeps: [Sweep], size: Pixels) -> Image {
-  look = sweeps.sum(sweep => Int(sweep.ticks))
+fn view_of(layout: Layout, spans: [PlainSpan], size: Pixels) -> Image {
+  look = spans.sum(span => Int(span.ticks))
   var eye = Eye([look], look, layout.format().column_size()), start = 0
-  for sweep in sweeps {
-    column = sweep.levels.flat_map(rgb => copy rgb[..]).reversed()
-    end = start + sweep.ticks
-    eye.watch(Span { start, end, start_angle: sweep.from, end_angle: sweep.to, column: column[..] })
+  for span in spans {
+    column = span.levels.flat_map(rgb => copy rgb[..]).reversed()
+    end = start + span.ticks
+    eye.watch(Span { start, end, start_angle: span.from, end_angle: span.to, column: column[..] })
     start = end
   }
 
@@ -277,11 +278,11 @@ fn view_of(layout: Layout, sweeps: [Sweep], size: Pixels) -> Image {
 }
 
 // Compares one row and one column of the view with the plain version.
-fn expect_plain_view(layout: Layout, sweeps: [Sweep], size: Pixels, line: Size) {
-  image = view_of(layout, sweeps, size)
+fn expect_plain_view(layout: Layout, spans: [PlainSpan], size: Pixels, line: Size) {
+  image = view_of(layout, spans, size)
   for along in 0..size {
     for (x, y) in [(along, line), (line, along)] {
-      for channel, amount in plain_pixel(layout, sweeps, size, x, y) {
+      for channel, amount in plain_pixel(layout, spans, size, x, y) {
         expect to_light(pixel(image, x, y)[channel]).is_near(amount, 0.04)
       }
     }
@@ -304,8 +305,8 @@ test "a view is a larger one scaled down" (
   stretches: Stretches,
   smaller: SmallSize,
 ) {
-  (layout, sweeps) = (kit_of(lamps, width), one_turn_of(stretches, lamps))
-  (small, large) = (view_of(layout, sweeps, smaller), view_of(layout, sweeps, 2 * smaller))
+  (layout, spans) = (kit_of(lamps, width), one_turn_of(stretches, lamps))
+  (small, large) = (view_of(layout, spans, smaller), view_of(layout, spans, 2 * smaller))
   for y in 0..smaller {
     for x in 0..smaller {
       for channel, level in pixel(small, x, y) {
@@ -334,12 +335,12 @@ data Move { pace: Pace, ms: MoveMs, lit: [Bool; 5] }
 type Moves = List<Move> where 1 <= it.size <= 6
 
 // The eye joins spans that are shorter than a step, so none of these is.
-fn sweeps_of(moves: Moves, lamps: Lamps) -> List<Sweep> {
+fn spans_of(moves: Moves, lamps: Lamps) -> List<PlainSpan> {
   var to = 0.0
   moves.map(move => {
     from = to
     to += move.pace.turns
-    Sweep { from, to, ticks: 16_000 * move.ms, levels: levels_of(lamps, move.lit) }
+    PlainSpan { from, to, ticks: 16_000 * move.ms, levels: levels_of(lamps, move.lit) }
   })
 }
 
@@ -350,19 +351,19 @@ test "however the rotor stops and starts, each pixel shows the average light ove
   size: SmallSize,
   line: u8,
 ) {
-  expect_plain_view(kit_of(lamps, width), sweeps_of(moves, lamps), size, Int(line) % size)
+  expect_plain_view(kit_of(lamps, width), spans_of(moves, lamps), size, Int(line) % size)
 }
 
 test "a light that stays on is seen at full brightness, however little it moves or briefly" {
   (pace, ticks) = (each(Pace.all), each(16, 16_000_000))
   from = each(0.125, 99_000_000.125) - pace.turns
-  sweep = Sweep { from, to: from + pace.turns, ticks, levels: [[255, 0, 0]] }
-  image = view_of(layout_of([tip]), [sweep], 64)
+  span = PlainSpan { from, to: from + pace.turns, ticks, levels: [[255, 0, 0]] }
+  image = view_of(layout_of([tip]), [span], 64)
   expect pixel(image, 53, 10) == [255, 0, 0] and pixel(image, 56, 14) == black
 }
 
 test "a still light is as bright as the share of the time that it's on" (moves: Moves) {
-  sweeps = moves.map(move => Sweep {
+  spans = moves.map(move => PlainSpan {
     from: 0.125,
     to: 0.125,
     ticks: 16_000 * move.ms,
@@ -370,7 +371,7 @@ test "a still light is as bright as the share of the time that it's on" (moves: 
   })
 
   share = F64(moves.sum(move => Int(move.lit[0]) * move.ms)) / F64(moves.sum(move => Int(move.ms)))
-  image = view_of(layout_of([tip]), sweeps, 64)
+  image = view_of(layout_of([tip]), spans, 64)
   expect to_light(pixel(image, 53, 10)[0]).is_near(share, 0.005)
 
   // The light is 4 pixels square, and that's all that's seen.
