@@ -4,8 +4,8 @@ import ./controller { Controller }
 import ./drivers { Drivers }
 import ./filter { Verdict }
 import ./packing { Reel }
-import ./predictor { Tuning }
 import ./timer { Ticks }
+import ./tuning { Tuning }
 
 pub type Board { pub readonly controller: Controller, pub readonly chain: Chain }
   claim @chain.agrees_with(@controller.feeder)

@@ -3,9 +3,10 @@
 import ./drivers { Drivers, Feeder }
 import ./filter { Filter, Verdict }
 import ./packing { ColumnId, Reel }
-import ./predictor { Predictor, Pulse, Tuning }
+import ./predictor { Predictor, Pulse }
 import ./sweep { Sweep, is_too_early, is_too_late }
 import ./timer { Ticks }
+import ./tuning { Tuning }
 
 pub type Mode = unsteady | overdue | painting(Turn)
 

@@ -2,8 +2,9 @@
 // turn, so nothing here may divide.
 must not panic
 
-import ./predictor { Predictor, Strays }
+import ./predictor { Predictor }
 import ./timer { Ticks, ticks_per_microsecond, ticks_per_minute }
+import ./tuning { Strays }
 
 pub type Verdict = believed | bounce | stray
 

@@ -1,4 +1,4 @@
-import ./predictor { Strays, Tuning }
+import ./tuning { Strays, Tuning }
 
 const turn = 640_000  // 1,500 rpm
 

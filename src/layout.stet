@@ -2,8 +2,8 @@
 import json { Json }
 import ./chain { SerialHz }
 import ./packing { Depth, Format, LightCount, channels_per_light }
-import ./predictor { Tuning }
 import ./sweep { ColumnCount }
+import ./tuning { Tuning }
 
 pub type Degrees = F64 where -360.0 <= it <= 360.0, "must be -360 to 360"
 pub type Radius = F64 where 0.0 <= it <= 100_000.0, "must be 0 to 100000"

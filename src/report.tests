@@ -1,9 +1,9 @@
 import ./layout { Arm }
 import ./motor { SetPoint }
-import ./predictor { Tuning }
 import ./rig { Event }
 import ./testing/bench { Observation, kit, ms, observe, steady }
 import ./testing/trials { FewStrays, HoldMs, RunMs, SettledTrial }
+import ./tuning { Tuning }
 import ./wobble { Wobble }
 
 // The rim is 100 mm from the hub.

@@ -1,11 +1,11 @@
 // These tests watch the lights from outside, and never ask the controller what it's doing. Those of
 // the wobble are in rig_wobble.tests.
 import ./motor { SetPoint, Wander }
-import ./predictor { Tuning }
 import ./sensor { Dropout, Flaws }
 import ./testing/bench { Observation, columns, kit, ms, observe, pulses_of, rms_degrees, steady }
 import ./testing/plain_rules { expect_the_plain_rules }
 import ./testing/trials { HoldMs, Link, NoisyTrial, Press, RoughTrial, SettledTrial, press_times }
+import ./tuning { Tuning }
 
 fn story(outcome: Outcome) -> List<(Int, State)> {
   outcome.events.map(event => (event.at / ms, event.state))

@@ -2,12 +2,12 @@
 import ./layout { Layout }
 import ./motor { Profile, Wander }
 import ./packing { Reel }
-import ./predictor { Tuning }
 import ./rig { run }
 import ./sensor { Dropout, Flaws }
 import ./testing/bench { Observation, columns, kit, ms, observe, rms_degrees, steady }
 import ./testing/plain_wobble { Due, columns_due, expect_wobble, expect_wobble_of_all_columns }
 import ./testing/trials { NoisyTrial, Press, RoughTrial, press_times }
+import ./tuning { Tuning }
 
 // At the top speed, there are more of these columns in a turn than there are ticks.
 fn finest_kit() -> Layout {

@@ -2,10 +2,10 @@
 import ../layout { Arm, Layout }
 import ../motor { Profile, Rotor, SetPoint }
 import ../packing { ColumnId, Reel }
-import ../predictor { Tuning }
 import ../rig { Outcome, Span, run }
 import ../sensor { Sensor }
 import ../timer { Ticks }
+import ../tuning { Tuning }
 
 pub const ms = 16_000  // in ticks
 pub const columns = 24

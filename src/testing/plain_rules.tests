@@ -2,8 +2,8 @@
 // no code with the firmware or the playlist, so that one slip can't change both.
 import ../layout { Layout }
 import ../motor { Profile }
-import ../predictor { Tuning }
 import ../timer { Ticks }
+import ../tuning { Tuning }
 import ./bench { Observation, ms, observe, pulses_of }
 
 const minute = 60_000 * ms

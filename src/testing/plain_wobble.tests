@@ -3,9 +3,10 @@
 import ../filter { Filter }
 import ../layout { Layout }
 import ../motor { Profile, Rotor, Step }
-import ../predictor { Predictor, Tuning }
+import ../predictor { Predictor }
 import ../rig { Outcome }
 import ../sweep { Sweep }
+import ../tuning { Tuning }
 import ../wobble { Summary }
 import ./bench { ms, pulses_of }
 

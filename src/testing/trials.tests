@@ -1,9 +1,9 @@
 // The kits, motors, faults and presses that are generated for tests of whole runs.
 import ../layout { Layout }
 import ../motor { Profile, SetPoint, Wander }
-import ../predictor { Percent, Permille, Rpm, Tuning }
 import ../sensor { Dropout, Flaws }
 import ../timer { Ticks }
+import ../tuning { Percent, Permille, Rpm, Tuning }
 import ./bench { kit, ms, pulses_of, steady }
 
 pub type RunMs = Int where 0 <= it <= 600
