@@ -261,35 +261,58 @@ pub fn Predictor.on_pulse(edit self, now: Ticks) {
     now < forecast.overdue_at < now + 2 * turn_before(@pulses, @pulses.size - 1)
   }
 
-  was_overdue = @forecast is some(expected) and now >= expected.overdue_at
-  half = if was_overdue and @tuning.relight and not @is_relit { @steady_half(now) } else { none }
-  period = if @last_pulse is some(last) { period_in_range(@tuning, now - last) } else { none }
-
+  ending = @judge_turn(now)
   @forecast = none
-  if half is some(turn) {
-    @forecast = extrapolate(@tuning, now, turn, turn)
-  } else if not was_overdue
-      and @last_period is some(earlier)
-      and period is some(later)
-      and is_close(@tuning, earlier, later) {
-    @steady_turns = min(@steady_turns, @tuning.steady_turns - 1) + 1
-    if @steady_turns == @tuning.steady_turns {
-      @forecast = extrapolate(@tuning, now, earlier, later)
+  match ending {
+    :steady(earlier, later) => {
+      @last_period = later
+      @steady_turns = min(@steady_turns, @tuning.steady_turns - 1) + 1
+      if @steady_turns == @tuning.steady_turns {
+        @forecast = extrapolate(@tuning, now, earlier, later)
+      }
     }
-  } else {
-    @steady_turns = 0
+    :relight(period) => {
+      @last_period = period
+      @forecast = extrapolate(@tuning, now, period, period)
+    }
+    :unsteady(period) => {
+      @last_period = period
+      @steady_turns = 0
+    }
   }
 
   @last_pulse = now
-  @last_period = half else period
-  @is_relit = half is not none
+  @is_relit = ending is :relight(_)
   @pulses = proof_only(@pulses + [Pulse { at: now, is_relight: @is_relit }])
 }
 
-// Returns half of the time since the last pulse, if that would have been a steady turn.
-fn Predictor.steady_half(self, now: Ticks) -> Period? {
-  half = try period_in_range(@tuning, (now - try @last_pulse) / 2)
-  if is_close(@tuning, try @last_period, half) { half } else { none }
+// How a pulse ends its turn.
+type Ending =
+  // It came in time, and the turn was close to the one before.
+  | steady(earlier: Period, later: Period)
+  // Just one pulse seems to have been lost, so half of the gap counts as the turn.
+  | relight(Period)
+  // The count of steady turns starts again. The period is none if it's outside the speed range.
+  | unsteady(Period?)
+
+fn Predictor.judge_turn(self, now: Ticks) -> Ending {
+  last = @last_pulse else return :unsteady(none)
+  gap = now - last
+  period = period_in_range(@tuning, gap)
+  earlier = @last_period else return :unsteady(period)
+  was_overdue = @forecast is some(forecast) and now >= forecast.overdue_at
+  if not was_overdue and period is some(later) and is_close(@tuning, earlier, later) {
+    return :steady(earlier, later)
+  }
+
+  may_relight = was_overdue and @tuning.relight and not @is_relit
+  if may_relight
+      and period_in_range(@tuning, gap / 2) is some(half)
+      and is_close(@tuning, earlier, half) {
+    return :relight(half)
+  }
+
+  :unsteady(period)
 }
 
 fn period_in_range(tuning: Tuning, ticks: Int) -> Period? {
@@ -305,6 +328,8 @@ fn is_close(tuning: Tuning, earlier: Period, later: Period) -> Bool {
 }
 
 fn extrapolate(tuning: Tuning, now: Ticks, earlier: Period, later: Period) -> Forecast {
+  // A steady turn is within a quarter of the one before, since that's the largest `Permille`. That
+  // keeps the trend to half of the forecast period at most, as a `Forecast` needs.
   require 3 * earlier <= 4 * later <= 5 * earlier
 
   // The pulse is overdue from the first tick that's later than the allowance.
