@@ -36,7 +36,8 @@ pub type Controller {
   // Whatever is lit is the column that's due, of this turn's picture.
   claim if @feeder.lit is some(lit) { @mode is :painting(turn) and lit == turn.due() }
 
-  // Only a pulse starts a turn or changes its picture, whatever methods are added.
+  // Only a pulse starts a turn or changes its picture, whatever methods are added. So between
+  // pulses the picture stays the same, and dark lights stay dark.
   claim every method except [on_pulse] {
     if @mode is :painting(turn) {
       old @mode is :painting(earlier) and turn.picture == earlier.picture
@@ -154,11 +155,6 @@ pub fn Controller.on_pulse(edit self, now: Ticks) -> Verdict {
 
 // This runs for every column, so neither it nor anything that it calls may divide.
 pub fn Controller.on_wake(edit self, now: Ticks) {
-  // Between pulses the picture stays the same, and dark lights stay dark.
-  claim if @mode is :painting(turn) {
-    old @mode is :painting(earlier) and turn.picture == earlier.picture
-  }
-
   claim before Feeder.light(_, id) { old @mode is :painting(turn) and id.picture == turn.picture }
   claim identical(@predictor, old @predictor) and @filter == old @filter
 
