@@ -1,14 +1,19 @@
 # wand
 
-Simulates a spinning bar of lights that paints pictures in the air. It packs your pictures into polar columns, and then runs the rotor, the index sensor, the speed predictor and the serial light drivers together. You get a picture of what an eye would see, and a measure of the wobble.
+A row of lights can draw a whole picture in the air, if it spins quickly and flashes at the right moments. Its controller gets just one pulse in each turn, as the rotor passes a sensor at a point called the index, and has to predict the rest while the motor's speed wanders.
+
+`wand` lets the designer of such a kit try it before it's built. You give it your pictures, the layout of the lights and a profile of the motor. It packs each picture into columns, each of which is what the lights show at one angle. Then it simulates the rotor, the sensor, the controller's firmware and the light drivers together. You get a picture of what an eye would see, and a report of how much that picture wobbles.
+
+The firmware's main rules are proved, and the view and the wobble are only tested. [What's proved](#whats-proved) and [What's only tested](#whats-only-tested) have the details.
 
 ## Try it
-Build it with `stet build -o tmp/wand`, and then:
+In this folder, build the program and spin the demo kit with two pictures:
 
+    stet build -o tmp/wand
     tmp/wand spin demo/layout.json demo/motor.json demo/clock.ppm demo/planet.ppm \
       -o tmp/eye.png --at 1.8s --at 2.05s --at 2.8s --at 3.45s
 
-tmp/eye.png has the four views: the planet, a change of picture, the clock, and the fade after the sensor drops out. The report is:
+The file tmp/eye.png then has a view for each `--at`: the planet, a change of picture, the clock, and the fade after the sensor drops out. The report is:
 
     packed   2 pictures of 360 columns, 96 bytes to a column, 69,120 bytes in all
     link     64.0 us to shift a column, which keeps up to 2604 rpm
@@ -27,11 +32,84 @@ tmp/eye.png has the four views: the planet, a change of picture, the clock, and 
              0.669 degrees (1.49 mm at the rim) peak to peak
     offset   0.021 degrees (0.05 mm at the rim) clockwise
 
-Wobble is how far the arm really is from where each column belongs, as that column comes due. It's measured around the mean error, which is the offset. A column is late or missed if it wasn't shifted in time. The link's top speed has no margin: near it, even a perfect motor has a few late columns, and jitter makes many more. The wobble doesn't show such columns, so the report ends with a warning if more than a tenth are late or missed. If no column is lit at all, it gives the reason in place of a wobble.
+## The input files
+To try your own kit, give `spin` a layout, a motor profile and one or more pictures:
+
+    tmp/wand spin LAYOUT MOTOR PICTURE...
+
+**The layout** is JSON, like demo/layout.json. Defaults are in brackets.
+
+| Field | Meaning |
+|-|-|
+| `columns`, `bits` | Columns in a turn, 2 to 16,384, and bits for each of red, green and blue, 1 to 8 |
+| `serial_hz`, `light_mm` | The serial clock, and the width of one light |
+| `arms` | The arms in the order they're chained, with up to 4,096 lights in all. Each has `lights` spaced evenly from `first_mm` to `last_mm` from the hub, and is `degrees` (0) clockwise from the top at the index pulse |
+| `controller` | The controller's settings, which are optional. [How the controller decides](#how-the-controller-decides) lists them |
+
+**The motor profile** is JSON, like demo/motor.json. Only `speed` is required.
+
+| Field | Meaning |
+|-|-|
+| `speed` | Points of `at_ms` and `rpm`, starting at 0 and joined by straight lines. The run ends at the last, after a day at most |
+| `wander` | Sine waves in the speed, each with a `percent` and an `hz` |
+| `sensor.jitter_us` | Each pulse is late by a random time up to this |
+| `sensor.bounces_us` | Each real pulse is repeated after each of these delays. There may be 16, each 1 to 1,000,000 |
+| `sensor.dropouts`, `.false_pulses_ms` | Times `from_ms` and `to_ms` between which the sensor is blind, and times at which it fires by mistake |
+| `seed` | Chooses the jitter, and where each wave starts |
+
+**Pictures** are PPM or PGM. Each is centered on the hub with its longer side across the disc, and dithered to the lights' levels. Before dithering, a light's level is the average of the whole patch that it sweeps in a column, to within a thousandth of full brightness (about a quarter of a level at 8 bits). So fine detail is blended, however large the picture. But dithering may round away a detail that's fainter than one level, and whatever is under no light isn't shown, such as the picture's corners and the gaps between rings. A 4096-pixel picture packs on the demo layout in under a second.
+
+There's one limit, which keeps packing to about a minute a picture. A picture is refused as bad input if *lights × a light's width in pixels × (columns + the picture's shorter side)* is over 2 billion. The demo layout with a 4096-pixel picture comes to 7 million. At that size, only lights that overlap many times over can reach the limit.
+
+## How the controller decides
+The controller knows only the sensor's pulses. From the last two turns it forecasts how long the next will take, and spreads the columns over that time. Each column has to be *shifted* to the light drivers over a serial *link*, and is then *latched*, which lights it. The lights stay dark until the speed is steady, and go dark again when a pulse is overdue.
+
+The report and the rest of this page use these words:
+- A turn is *steady* if it and the one before are both in the speed range, and are close in length.
+- A turn is *painted* if the controller sets out to show its columns, though a slow link may still leave them dark.
+- A pulse is *overdue* once it's too much later than forecast.
+- A *bounce* is a pulse that comes very soon after the one before. A *stray* is one that comes in a painted turn, too soon to end a steady one. The controller can be set to ignore both.
+- A pulse is *believed* if it isn't ignored, and turns are measured between believed pulses.
+- A *relight* starts painting again straight after a lost pulse, without waiting for more steady turns.
+- A *tick* of the controller's 16 MHz timer is 62.5 ns. The limits on a turn's length allow up to 4 ticks for rounding.
+
+The layout's `controller` object sets the limits. Each field is optional, and its default is in brackets.
+
+| Field | Meaning |
+|-|-|
+| `min_rpm`, `max_rpm` | The speeds that can be steady (600 to 6000) |
+| `steady_turns`, `steady_permille` | The lights come on after this many turns in a row (4) that each differ from the one before by at most this many thousandths (20) |
+| `overdue_permille` | How late a pulse may be, in thousandths of the forecast turn (20) |
+| `trend_percent` | How much of the last change in a turn's length is expected again (100). Less follows the motor worse, but is less shaken by jitter |
+| `debounce_us` | A pulse that comes less than this after the one before is ignored as a bounce (0). It may be up to half a turn at `max_rpm` |
+| `max_strays` | How many pulses that come too soon in a painted turn are ignored as strays, 0 to 100 (0). The next is believed, and puts the lights out |
+| `relight` | If true, the pulse after a lost one starts a painted turn at once, as long as half of the gap would have been a steady turn (false). It never does so twice running |
+
+## Reading the report
+- The `packed` line gives the size of the pictures' columns.
+- The `link` line gives the top speed at which each column can be shifted in time. That speed has no margin: near it, even a perfect motor has a few late columns, and jitter makes many more.
+- The `run` line is followed by each time that the lights came on, went dark or changed picture.
+- A `sensor` line counts the bounces, strays and relights.
+- The `columns` line counts a column as late or missed if it wasn't shifted in time.
+- The `wobble` is how far the arm really is from where each column belongs, as that column comes due. It's measured around the mean error, which is the `offset`. If no column is lit at all, the report gives the reason in place of a wobble.
+
+The wobble doesn't show which columns were late or missed, so a warning follows it if more than a tenth were.
 
 If the pulses that were believed differ from the rotor's turns by two or more, and by more than a tenth of the turns, the report's last line warns that there were more or fewer, so the sensor may be to blame. That's whether or not anything was lit. If the speed was never steady, even one pulse too many is enough.
 
-The pictures take turns, for `--hold` each (1s). They're asked for by the clock, so a hold that's shorter than a turn may skip pictures, and some may never be seen. `--persistence` is how long light lingers in the eye (100ms), and `--size` is a view's width in pixels (512). With no `--at`, the view is of the run's end.
+## Options and output
+`spin` takes these options. A time is written as `250ms` or `1.8s`, and defaults are in brackets.
+
+| Option | Meaning |
+|-|-|
+| `-o FILE`, `--out FILE` | Where to write the eye's view, as a PNG. Without it, there's just the report |
+| `--at TIME` | When to look (the run's end). Give it once for each view |
+| `--size PIXELS` | How wide each view is (512) |
+| `--persistence TIME` | How long light lingers in the eye (100ms) |
+| `--hold TIME` | How long each picture has before the next is asked for (1s) |
+| `--press TIME` | When to press the "next" button, which is described below |
+
+Pictures are asked for by the clock, so a hold that's shorter than a turn may skip pictures, and some may never be seen. An hour of the demo kit takes about two seconds to simulate.
 
 To write just the columns, as they'd go in the controller's flash:
 
@@ -108,42 +186,7 @@ The settings can't cure everything:
 - **A bounce that comes `debounce_us` or more after the pulse before it** is just a false pulse in every turn. But a long `debounce_us` lets noise just before the index hide the real pulse.
 - **Lost pulses** always put the lights out for a turn. After two in a row, or two with just one good pulse between them, the speed has to be steady all over again.
 
-## Your own kit
-**Pictures** are PPM or PGM. Each is centered on the hub with its longer side across the disc, and dithered to the lights' levels. Before dithering, a light's level is the average of the whole patch that it sweeps in a column, to within a thousandth of full brightness (about a quarter of a level at 8 bits). So fine detail is blended, however large the picture. But dithering may round away a detail that's fainter than one level, and whatever is under no light isn't shown, such as the picture's corners and the gaps between rings. A 4096-pixel picture packs on the demo layout in under a second.
-
-There's one limit, which keeps packing to about a minute a picture. A picture is refused as bad input if *lights × a light's width in pixels × (columns + the picture's shorter side)* is over 2 billion. The demo layout with a 4096-pixel picture comes to 7 million. At that size, only lights that overlap many times over can reach the limit.
-
-**The layout** is JSON, like demo/layout.json. Defaults are in brackets.
-
-| Field | Meaning |
-|-|-|
-| `columns`, `bits` | Columns in a turn, 2 to 16,384, and bits for each of red, green and blue, 1 to 8 |
-| `serial_hz`, `light_mm` | The serial clock, and the width of one light |
-| `arms` | The arms in the order they're chained, with up to 4,096 lights in all. Each has `lights` spaced evenly from `first_mm` to `last_mm` from the hub, and is `degrees` (0) clockwise from the top at the index pulse |
-| `controller.min_rpm`, `.max_rpm` | The speeds that can be steady (600 to 6000) |
-| `controller.steady_turns`, `.steady_permille` | The lights come on after this many turns in a row (4) that each differ from the one before by at most this many thousandths (20) |
-| `controller.overdue_permille` | How late a pulse may be, in thousandths of the forecast turn (20) |
-| `controller.trend_percent` | How much of the last change in a turn's length is expected again (100). Less follows the motor worse, but is less shaken by jitter |
-| `controller.debounce_us` | A pulse that comes less than this after the one before is ignored as a bounce (0). It may be up to half a turn at `max_rpm` |
-| `controller.max_strays` | How many pulses that come too soon in a painted turn are ignored as strays, 0 to 100 (0). The next is believed, and puts the lights out |
-| `controller.relight` | If true, the pulse after a lost one starts a painted turn at once, as long as half of the gap would have been a steady turn (false). It never does so twice running |
-
-**The motor profile** is JSON, like demo/motor.json. Only `speed` is required.
-
-| Field | Meaning |
-|-|-|
-| `speed` | Points of `at_ms` and `rpm`, starting at 0 and joined by straight lines. The run ends at the last, after a day at most |
-| `wander` | Sine waves in the speed, each with a `percent` and an `hz` |
-| `sensor.jitter_us` | Each pulse is late by a random time up to this |
-| `sensor.bounces_us` | Each real pulse is repeated after each of these delays. There may be 16, each 1 to 1,000,000 |
-| `sensor.dropouts`, `.false_pulses_ms` | Times `from_ms` and `to_ms` between which the sensor is blind, and times at which it fires by mistake |
-| `seed` | Chooses the jitter, and where each wave starts |
-
-The firmware is src/controller.stet and what it imports. Its timer runs at 16 MHz, and its interrupts are taken to cost no time. An hour of the demo kit takes about two seconds to simulate.
-
 ## What's proved
-A pulse is *believed* if it isn't ignored as a bounce or a stray, and turns are measured between believed pulses. A turn is *steady* if it and the one before are both in the speed range, and are within `steady_permille` of each other. A turn is *painted* if the firmware sets out to show its columns, though a slow link may still leave them dark. A *tick* of the timer is 62.5 ns, and the limits on a turn's length allow up to 4 ticks for rounding.
-
 These are proved of the firmware, for any pulses and any answers from the drivers.
 
 **What's lit**
@@ -184,10 +227,10 @@ These are proved of src/playlist.stet, which chooses the picture to ask for. A p
 
 It's also proved that the report gives no wobble or offset for a run that counted no column as on time or late. That those counts match the lights is only tested.
 
-The choice of the sensor's warning is proved too, given a run's counts and whether it was ever steady. It's "more" or "fewer" exactly as the rule under "Try it" says, and there's none if the believed pulses equal the turns or are one short. That those counts are right, and that the warning is printed last, is only tested.
+The choice of the sensor's warning is proved too, given a run's counts and whether it was ever steady. It's "more" or "fewer" exactly as the rule under "Reading the report" says, and there's none if the believed pulses equal the turns or are one short. That those counts are right, and that the warning is printed last, is only tested.
 
 ### Where the proofs stop
-- They assume that the board calls the firmware at each pulse, at its alarm and at the end of each shift. That the simulation does so is only tested.
+- They assume that the board calls the firmware at each pulse, at its alarm and at the end of each shift. That the simulation does so is only tested, and it takes those calls to cost no time.
 - They start when the firmware does. A real board has to hold the drivers' outputs off until then, as with a pull-up on their enable pin.
 - They take src/chain.stet as a true model of the drivers, and the pulses as all that's known of the rotor, so steady false pulses can keep a stalled wand lit. They don't say how near a forecast is to the real rotor, or that a link is quick enough.
 - They start from the levels that src/polar.stet chooses, and end at the latches.
@@ -196,6 +239,7 @@ The choice of the sensor's warning is proved too, given a run's counts and wheth
 The program stops if a level is too large for its bits, if there's no picture, or if a picture that doesn't exist is asked for. Only a bug could cause these.
 
 ## What's only tested
+The tests check the following, and no proof covers it.
 - That the whole simulation keeps the rules. On generated motors, sensor faults and links, the lights are watched from outside and compared with a plain version of the rules, as are the counts of bounces, strays and relights.
 - That ignored pulses change nothing in the view or the wobble. Noisy runs are compared with the same runs without the noise.
 - That each turn shows the picture that the presses and holds last asked for. Generated presses, many within a tick of a pulse, a hold's end or each other, are compared with a plain count. They never change the measured wobble, and with one picture they change nothing at all.
@@ -206,3 +250,8 @@ The program stops if a level is too large for its bits, if there's no picture, o
 - That the wobble is the real one. It's compared with the rotor's angle at every column that comes due, whether on time, late or missed.
 - That the per-column loop has no division, even where it tells noise from a real pulse. A script follows its machine code, and is skipped on a machine without x86-64 and binutils.
 - The simulated rotor and sensor, the rest of the report and the file formats.
+
+## Working on the code
+The firmware is src/controller.stet and what it imports. src/rig.stet runs it against the simulated rotor, sensor and drivers, src/polar.stet packs the pictures, and src/view.stet draws what the eye sees. A module's tests are beside it, and the tests of whole runs share the plain versions and generated trials in src/testing.
+
+To check a change, run `stet prove --thorough` and then `stet test --thorough --scripts`. The script in slow/ is run by hand, as its opening comment says.
