@@ -57,9 +57,11 @@ To try your own kit, give `spin` a layout, a motor profile and one or more pictu
 | `sensor.dropouts`, `.false_pulses_ms` | Times `from_ms` and `to_ms` between which the sensor is blind, and times at which it fires by mistake |
 | `seed` | Chooses the jitter, and where each wave starts |
 
+A dropout or a false pulse after the run's end is accepted, and does nothing. So a mistyped time can look like a kit that copes with the fault.
+
 **Pictures** are PPM or PGM. Each is centered on the hub with its longer side across the disc, and dithered to the lights' levels. Before dithering, a light's level is the average of the whole patch that it sweeps in a column, to within a thousandth of full brightness (about a quarter of a level at 8 bits). So fine detail is blended, however large the picture. But dithering may round away a detail that's fainter than one level, and whatever is under no light isn't shown, such as the picture's corners and the gaps between rings. A 4096-pixel picture packs on the demo layout in under a second.
 
-There's one limit, which keeps packing to about a minute a picture. A picture is refused as bad input if *lights × a light's width in pixels × (columns + the picture's shorter side)* is over 2 billion. The demo layout with a 4096-pixel picture comes to 7 million. At that size, only lights that overlap many times over can reach the limit.
+There's one limit, which usually keeps packing to about a minute a picture. A picture is refused as bad input if *lights × a light's width in pixels × (columns + the picture's shorter side)* is over 2 billion. The demo layout with a 4096-pixel picture comes to 7 million. At that size, only lights that overlap many times over can reach the limit. But a very thin, tall picture on thousands of lights at the hub can be within the limit and still take many minutes.
 
 ## How the controller decides
 The controller knows only the sensor's pulses. From the last two turns it forecasts how long the next will take, and spreads the columns over that time. Each column has to be *shifted* to the light drivers over a serial *link*, and is then *latched*, which lights it. The lights stay dark until the speed is steady, and go dark again when a pulse is overdue.
@@ -185,6 +187,7 @@ The settings can't cure everything:
 - **A false pulse in the dark** is believed unless it's a bounce. It spoils a relight, or starts the wait for a steady speed again.
 - **A bounce that comes `debounce_us` or more after the pulse before it** is just a false pulse in every turn. But a long `debounce_us` lets noise just before the index hide the real pulse.
 - **Lost pulses** always put the lights out for a turn. After two in a row, or two with just one good pulse between them, the speed has to be steady all over again.
+- **A real change of speed** can be taken for a fault of the sensor, for a turn. With `relight`, a sudden fall from 1500 to 750 rpm looks like a lost pulse, so one turn is painted at twice the real speed. With `max_strays`, the first pulse after a sudden rise from 1500 to 1600 rpm is ignored as a stray, so the report says that a pulse is overdue, though it came early.
 
 ## What's proved
 These are proved of the firmware, for any pulses and any answers from the drivers.

@@ -13,7 +13,8 @@ import ./picture { Picture }
 // most this share of full brightness.
 const max_error = 0.001
 
-// This much work takes up to about a minute.
+// This much work usually takes up to about a minute. But `is_practical` counts too little for a
+// very thin, tall picture on thousands of lights at the hub, which can take many minutes.
 const max_work = 2e9
 
 data Direction { right: F64, down: F64 }
