@@ -97,7 +97,7 @@ fn Rig.run_columns(edit self, step: Step, watch: fn(Span)) {
       @observe(now, angle)
     }
 
-    end = @advance_sensor(step, now)
+    end = @advance_sensor(now, angle, step.end)
     if end == now { continue }  // A turn's first column can be too short to last a tick.
     end_angle = step.angle_at(end)
     watch(Span {
@@ -115,15 +115,15 @@ fn Rig.run_columns(edit self, step: Step, watch: fn(Span)) {
 // Delivers the pulses that come now, and then any that are ignored, up to the end of the span that
 // starts now. Returns that end. An ignored pulse doesn't end a span, since that could change how
 // the view is rounded.
-fn Rig.advance_sensor(edit self, step: Step, now: Ticks) -> Ticks {
+fn Rig.advance_sensor(edit self, now: Ticks, angle: F64, step_end: Ticks) -> Ticks {
   loop {
-    end = min(step.end, min(@next_wake, @playlist.next_change))
+    end = min(step_end, min(@next_wake, @playlist.next_change))
     at = @sensor.next_pulse() else return end
-    if at > now and (at >= end or @board.controller.verdict(at) is :believed) {
-      return min(at, end)
-    }
+    if at > now and at >= end { return end }
+    if at > now and @board.controller.verdict(at) is :believed { return at }
 
-    @deliver_pulse(at, step.angle_at(at))
+    // Only a believed pulse needs the angle, and that can only be one that comes now.
+    @deliver_pulse(at, angle)
   }
 }
 
